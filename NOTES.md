@@ -1,0 +1,17 @@
+# Notes
+
+## Open questions about the spec
+- **What counts as a usage charge?** We take it to be the charge for distance and the used share of each extra. Fees that can't be recovered are treated the same way, so the buyer of a misdescribed car loses nothing at all.
+- **Who pays for what's waived?** Whoever described the car: the seller or the marketplace. The other one ends up as in any other return.
+- **Does a misdescribed car get longer to come back?** Not here. The spec speaks only of returns within the guarantee, so its limits apply whatever the reason.
+- **May the buyer choose between the trade-in and its value?** No. It's handed back unless it has been resold, or the party that holds it also sells the replacement.
+
+## Rules that must always hold
+1. I get back my trade-in or its agreed value: never both, and never neither.
+2. If the policy blames my return on a misdescribed car, I pay nothing for having used it.
+3. The payments balance to the cent: each of us pays or gets exactly what we owe or are owed.
+4. Every cent that I put in is handed back, paid out or spent. I never get more than I put in, and I'm never charged more for a part than it cost.
+5. Taking a replacement car neither costs me any of my balance nor adds to it.
+6. A return within the guarantee is settled, and one outside it is refused.
+
+## Other rules

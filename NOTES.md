@@ -15,3 +15,7 @@
 6. A return within the guarantee is settled, and one outside it is refused.
 
 ## Other rules
+- The day of delivery is day 0. The guarantee's last day and last unit of distance are inside it.
+- Every charge is rounded down to the cent, in the buyer's favor.
+- A reason has to match one of the policy's exactly.
+- The marketplace gives up its commission on every return, whoever is to blame.

@@ -1,7 +1,6 @@
 // Adds up what the three parties owe each other, and nets it into the fewest payments.
+import ./deal { Item, Party }
 import ./money { Amount, Money }
-
-pub type Party = buyer | seller | marketplace
 
 // Money that goes from one party to another.
 pub data Transfer { from: Party, to: Party, amount: Amount }
@@ -23,7 +22,10 @@ pub spec fn Transfer.gain(self, party: Party) -> Int {
 }
 
 // Why something is owed.
-pub type Cause = paid_out(Text) | waived(Text) | commission
+pub type Cause =
+  | paid_out(Item)  // a part goes back to the buyer as money
+  | waived(Item)    // whoever misdescribed the car makes good what was spent
+  | commission      // the marketplace gives up what it earned on the sale
 
 pub data Debt { cause: Cause, transfer: Transfer }
 

@@ -1,0 +1,35 @@
+// The facts of a deal and of its return, as the caller gives them.
+import time
+import ./money { Amount }
+
+// Days, visits or distance. Distance can be in any unit, as long as the policy uses the same one.
+pub type Count = Int where it >= 0, "can't be negative"
+
+pub type Party = buyer | seller | marketplace
+
+// A party on the other side of the deal from the buyer.
+pub table Trader | party: Party {
+  seller         | :seller
+  marketplace    | :marketplace
+}
+
+pub data Sale {
+  price: Amount,           // of the car alone, before any trade-in is taken off
+  commission: Amount = 0,  // what the seller paid the marketplace out of the price
+  delivered_on: time.Date,
+  described_by: Trader,  // who answers for the listing
+} where commission <= price, "the commission is more than the price"
+
+pub data Deal { sale: Sale }
+
+// Names one part of a deal.
+pub type Item = | car
+
+pub data Return {
+  on: time.Date,
+  distance: Count,  // driven since delivery
+  reason: Text,     // one of the policy's reasons
+}
+
+// How much the buyer used the car.
+pub data Usage { days: Count, distance: Count }

@@ -1,0 +1,28 @@
+// The marketplace's guarantee: which returns it accepts, whom it blames and what driving costs.
+import ./deal { Count }
+import ./money { Amount, Money }
+
+pub type Blame = no_fault | misdescribed
+
+// Money for each unit of distance, which may be a fraction of a cent.
+pub type Rate = Decimal(4) where it >= 0, "can't be negative"
+
+const rate_units_per_cent = 100
+
+pub data Policy {
+  max_days: Count,       // after the day of delivery
+  max_distance: Count?,  // none if there's no limit
+  free_distance: Count,
+  distance_rate: Rate,  // for the distance beyond what's free
+  reasons: Map<Text, Blame>,
+}
+
+// The charge for driving a car of this price, rounded down to the cent.
+pub fn Policy.distance_charge(self, distance: Count, price: Amount) -> Amount {
+  claim result.units
+    == min(max(distance - @free_distance, 0) * @distance_rate.units / 100, price.units)
+
+  charged = max(distance - @free_distance, 0)
+  cents = i128(charged) * i128(@distance_rate.units) / rate_units_per_cent
+  if cents < price.units { Money.units(Int(cents)) } else { price }
+}

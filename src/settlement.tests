@@ -1,0 +1,80 @@
+import ./money { Amount, Money }
+
+fn sample_policy() -> Policy {
+  Policy {
+    max_days: 30,
+    max_distance: 1500,
+    free_distance: 250,
+    distance_rate: 0.45,
+    reasons: Map.of_pairs([("changed_mind", :no_fault), ("hidden_damage", :misdescribed)]),
+  }
+}
+
+fn days_after_delivery(days: Int) -> time.Date {
+  time.Date.of(2028, 2, 20)?.plus_days(days) else panic("that's a date")
+}
+
+fn plain_deal() -> Deal {
+  Deal { sale: Sale { price: 20_000, delivered_on: days_after_delivery(0), described_by: :seller } }
+}
+
+fn settled(
+  deal: Deal,
+  reason: Str = "changed_mind",
+  days: Int = 10,
+  distance: Count = 0,
+) -> Settlement {
+  settle(sample_policy(), deal, Return { on: days_after_delivery(days), distance, reason })
+}
+
+fn refund(from: Party, amount: Amount) -> Transfer { Transfer { from, to: :buyer, amount } }
+
+test "the guarantee includes its last day and its last mile" {
+  expect settled(plain_deal(), days: 0).payments == [refund(:seller, 20_000)]
+  expect settled(plain_deal(), days: 30, distance: 1500).payments == [refund(:seller, 19_437.50)]
+  expect settled(plain_deal(), days: 31) fails :too_late(31, 30)
+  expect settled(plain_deal(), "hidden_damage", days: 31) fails :too_late(31, 30)
+  expect settled(plain_deal(), days: 2_000_000) fails :too_late(2_000_000, 30)
+  expect settled(plain_deal(), distance: 1501) fails :too_far(1501, 1500)
+  expect settled(plain_deal(), days: -1) fails :before_delivery
+}
+
+test "a reason has to be spelled as the policy spells it" {
+  expect settled(plain_deal(), each("Hidden_damage", "")) fails :unknown_reason
+}
+
+test "only distance beyond the free allowance is charged" {
+  expect settled(plain_deal(), distance: 250).balances.buyer == 20_000
+  expect settled(plain_deal(), distance: 251).balances.buyer == 19_999.55
+}
+
+test "the distance charge is rounded down, and stops at the car's price" {
+  policy = Policy { ..sample_policy(), free_distance: 0, distance_rate: 0.6599 }
+  expect policy.distance_charge(1, 500) == 0.65
+  expect policy.distance_charge(each(758, Int.max_value()), 500) == 500
+}
+
+test "the marketplace gives up its commission" {
+  var deal = plain_deal()
+  deal.sale.commission = 600
+  expect settled(deal, each("changed_mind", "hidden_damage")).payments
+    == [refund(:seller, 19_400), refund(:marketplace, 600)]
+}
+
+test "whoever misdescribed the car bears the distance charge" {
+  var deal = plain_deal()
+  expect settled(deal, "hidden_damage", distance: 1250).payments == [refund(:seller, 20_000)]
+
+  deal.sale.described_by = :marketplace
+  expect settled(deal, "hidden_damage", distance: 1250).payments
+    == [refund(:seller, 19_550), refund(:marketplace, 450)]
+}
+
+test "amounts that are too large to add up are refused" {
+  var deal = plain_deal()
+  deal.sale.price = Money.units(Int.max_value())
+  expect settled(deal).balances.buyer == deal.sale.price
+
+  deal.sale.commission = 0.01
+  expect settled(deal) fails :too_large
+}

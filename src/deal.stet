@@ -1,4 +1,5 @@
 // The facts of a deal and of its return, as the caller gives them.
+import json { Json }
 import time
 import ./money { Amount }
 
@@ -30,6 +31,9 @@ pub data Return {
   distance: Count,  // driven since delivery
   reason: Text,     // one of the policy's reasons
 }
+
+pub Deal is Json
+pub Return is Json
 
 // How much the buyer used the car.
 pub data Usage { days: Count, distance: Count }

@@ -1,4 +1,5 @@
 // The marketplace's guarantee: which returns it accepts, whom it blames and what driving costs.
+import json { Json }
 import ./deal { Count }
 import ./money { Amount, Money }
 
@@ -16,6 +17,8 @@ pub data Policy {
   distance_rate: Rate,  // for the distance beyond what's free
   reasons: Map<Text, Blame>,
 }
+
+pub Policy is Json
 
 // The charge for driving a car of this price, rounded down to the cent.
 pub fn Policy.distance_charge(self, distance: Count, price: Amount) -> Amount {

@@ -1,6 +1,7 @@
 // The library's entry point: `settle` turns a returned deal into payments.
 must not panic
 
+import json { Json }
 import time
 import ./deal { Count, Deal, Party, Return, Sale, Usage }
 import ./ledger { Balances, Debt, Ledger, TooLarge, Transfer }
@@ -15,12 +16,28 @@ pub data Settlement {
   payments: List<Transfer>,  // the only money that has to move
 }
 
+pub Settlement is Json
+
 pub type Refusal =
   | unknown_reason
   | before_delivery
   | too_late(days: Count, limit: Count)
   | too_far(distance: Count, limit: Count)
   | too_large
+
+pub Refusal is Shown {
+  fn text(self) -> LogLine {
+    match self {
+      :unknown_reason => "the policy doesn't list that reason"
+      :before_delivery => "the return is dated before the delivery"
+      :too_late(days, limit) =>
+        "the car came back on day {days}, and the guarantee ends on day {limit}"
+      :too_far(distance, limit) =>
+        "the distance driven is {distance}, and the guarantee allows {limit}"
+      :too_large => "the amounts are too large to add up"
+    }
+  }
+}
 
 spec fn is_within_guarantee(policy: Policy, sale: Sale, request: Return) -> Bool {
   0 <= time.days_between(sale.delivered_on, request.on) <= policy.max_days

@@ -19,3 +19,5 @@
 - Every charge is rounded down to the cent, in the buyer's favor.
 - A reason has to match one of the policy's exactly.
 - The marketplace gives up its commission on every return, whoever is to blame.
+- The deal is taken to have been paid in full, with whoever took the trade-in paying its agreed value toward the buyer's bill. Repaying a loan is up to the buyer.
+- A gain or a loss on reselling the trade-in stays with whoever resold it.

@@ -21,10 +21,23 @@ pub data Sale {
   described_by: Trader,  // who answers for the listing
 } where commission <= price, "the commission is more than the price"
 
-pub data Deal { sale: Sale }
+pub data TradeIn {
+  agreed_value: Amount,  // in full, including any part that paid off a loan on it
+  taken_by: Trader,
+  is_resold: Bool,
+}
+
+pub data Deal { sale: Sale, trade_in: TradeIn? = none }
+
+// The cents that the buyer put in, as money or as a trade-in.
+pub spec fn Deal.cost(self) -> Int { @sale.price.units }
+
+pub spec fn Deal.trade_in_value(self) -> Int {
+  if @trade_in is some(trade_in) { trade_in.agreed_value.units } else { 0 }
+}
 
 // Names one part of a deal.
-pub type Item = | car
+pub type Item = car | trade_in
 
 pub data Return {
   on: time.Date,

@@ -23,9 +23,10 @@ pub spec fn Transfer.gain(self, party: Party) -> Int {
 
 // Why something is owed.
 pub type Cause =
-  | paid_out(Item)  // a part goes back to the buyer as money
-  | waived(Item)    // whoever misdescribed the car makes good what was spent
-  | commission      // the marketplace gives up what it earned on the sale
+  | paid_out(Item)   // a part goes back to the buyer as money
+  | waived(Item)     // whoever misdescribed the car makes good what was spent
+  | trade_in_credit  // the buyer gives up what the trade-in took off the bill
+  | commission       // the marketplace gives up what it earned on the sale
 
 pub data Debt { cause: Cause, transfer: Transfer }
 

@@ -1,28 +1,49 @@
 // Decides what becomes of each part of a deal. Blame plays no part here: it only decides who bears
 // what's spent, which is the settlement's job.
-import ./deal { Deal, Item, Sale, Trader, Usage }
+import ./deal { Deal, Item, Party, Sale, TradeIn, Trader, Usage }
 import ./money { Amount }
 import ./policy { Policy }
 
-// Something that the buyer put into the deal, split by what becomes of it.
+// One part of a deal, and what becomes of it.
 pub data Part {
   item: Item,
-  holder: Trader,        // who received it, and so has to give it back
-  paid_out: Amount = 0,  // goes back to the buyer as money
-  spent: Amount = 0,     // used up, or gone for good to someone outside the deal
+  value: Amount,                  // what it counted for in the deal
+  holder: Trader,                 // who received that value, and so has to give it back
+  handed_back_to: Party? = none,  // who gets the thing itself
+  paid_out: Amount = 0,           // goes back to the buyer as money
+  spent: Amount = 0,              // used up, or gone for good to someone outside the deal
 }
 
-// All the cents that a part accounts for.
-pub spec fn Part.value(self) -> Int { @paid_out.units + @spent.units }
+// The buyer gets the thing itself and no money for it, or else all its value is paid out or spent.
+pub spec fn Part.is_accounted_for(self) -> Bool {
+  @paid_out.units + @spent.units == if @handed_back_to == :buyer { 0 } else { @value.units }
+}
 
 // The seller gets the car back, and repays its price less the wear.
 fn car_part(policy: Policy, sale: Sale, usage: Usage) -> Part {
   spent = policy.distance_charge(usage.distance, sale.price)
-  Part { item: :car, holder: :seller, paid_out: sale.price - spent, spent }
+  Part {
+    item: :car,
+    value: sale.price,
+    holder: :seller,
+    handed_back_to: :seller,
+    paid_out: sale.price - spent,
+    spent,
+  }
+}
+
+// A gain or a loss on reselling the trade-in stays with whoever resold it.
+fn trade_in_part(trade_in: TradeIn) -> Part {
+  part = Part { item: :trade_in, value: trade_in.agreed_value, holder: trade_in.taken_by }
+  if trade_in.is_resold {
+    Part { ..part, paid_out: part.value }
+  } else {
+    Part { ..part, handed_back_to: :buyer }
+  }
 }
 
 pub fn split(policy: Policy, deal: Deal, usage: Usage) -> List<Part> {
-  claim result.sum(part => part.value()) == deal.sale.price.units
-
-  [car_part(policy, deal.sale, usage)]
+  var parts: List<Part> = [car_part(policy, deal.sale, usage)]
+  if deal.trade_in is some(trade_in) { parts.push(trade_in_part(trade_in)) }
+  parts
 }

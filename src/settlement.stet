@@ -3,7 +3,7 @@ must not panic
 
 import json { Json }
 import time
-import ./deal { Count, Deal, Party, Return, Sale, Usage }
+import ./deal { Count, Deal, Party, Return, Sale, TradeIn, Usage }
 import ./ledger { Balances, Debt, Ledger, TooLarge, Transfer }
 import ./parts { Part, split }
 import ./policy { Policy }
@@ -44,13 +44,33 @@ spec fn is_within_guarantee(policy: Policy, sale: Sale, request: Return) -> Bool
     and (if policy.max_distance is some(limit) { request.distance <= limit } else { true })
 }
 
+spec fn Settlement.returns_once(self, trade_in: TradeIn) -> Bool {
+  @parts.count(part => part.item == :trade_in) == 1 and every part in @parts {
+    if part.item == :trade_in {
+      if part.handed_back_to == :buyer {
+        part.paid_out == 0 and not trade_in.is_resold
+      } else {
+        part.paid_out == trade_in.agreed_value
+      }
+    }
+  }
+}
+
+// All the cents that the buyer leaves with, going by the payments and not by the workings.
+spec fn Settlement.buyer_gets(self, deal: Deal) -> Int {
+  cars_back = @parts.count(part => part.handed_back_to == :buyer)
+  @payments.sum(payment => payment.gain(:buyer)) + cars_back * deal.trade_in_value()
+}
+
 // Reverses a deal, or says why the policy doesn't allow it.
 pub fn settle(policy: Policy, deal: Deal, request: Return) -> Settlement uses nothing {
   spec is_covered =
     policy.reasons.has(request.reason) and is_within_guarantee(policy, deal.sale, request)
+  spec is_misdescribed = policy.reasons.get(request.reason) == :misdescribed
 
+  // Only the guarantee refuses a return, unless its amounts are near the most that Money holds.
   claim if succeeds { is_covered }
-  claim if is_covered and 2 * deal.sale.price.units <= Int.max_value() { succeeds }
+  claim if is_covered and 2 * (deal.cost() + deal.trade_in_value()) <= Int.max_value() { succeeds }
 
   // The payments balance.
   claim if succeeds {
@@ -64,15 +84,21 @@ pub fn settle(policy: Policy, deal: Deal, request: Return) -> Settlement uses no
     result.balances.buyer + result.balances.seller + result.balances.marketplace == 0
   }
 
-  // The buyer loses what's spent, and nothing at all if the car was misdescribed.
+  // The buyer gets the trade-in or its agreed value, and never both.
+  claim if succeeds and deal.trade_in is some(trade_in) { result.returns_once(trade_in) }
+
+  // Everything that the buyer put in comes back or is spent, and no part is overcharged.
   claim if succeeds {
-    deal.sale.price.units - result.balances.buyer.units
-      == if policy.reasons.get(request.reason) == :misdescribed {
-        0
-      } else {
-        result.parts.sum(part => part.spent.units)
-      }
+    every part in result.parts { part.is_accounted_for() }
   }
+
+  claim if succeeds { 0 <= result.buyer_gets(deal) <= deal.cost() }
+  claim if succeeds and not is_misdescribed {
+    result.buyer_gets(deal) == deal.cost() - result.parts.sum(part => part.spent.units)
+  }
+
+  // The buyer of a misdescribed car loses nothing.
+  claim if succeeds and is_misdescribed { result.buyer_gets(deal) == deal.cost() }
 
   spent_borne_by = who_bears_spent(policy, deal.sale, request.reason)
   usage = covered_usage(policy, deal.sale, request)
@@ -116,6 +142,12 @@ fn post_debts(deal: Deal, parts: [Part], spent_borne_by: Party) -> Ledger {
     if spent_borne_by != :buyer {
       ledger.owe(spent_borne_by, :buyer, part.spent, :waived(part.item))
     }
+  }
+
+  // Prices are repaid in full, though the trade-in paid for some of them. Without this debt, the
+  // buyer would get its value twice.
+  if deal.trade_in is some(trade_in) {
+    ledger.owe(:buyer, trade_in.taken_by.party, trade_in.agreed_value, :trade_in_credit)
   }
 
   ledger.owe(:marketplace, :seller, deal.sale.commission, :commission)

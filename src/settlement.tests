@@ -1,3 +1,4 @@
+import ./deal { TradeIn }
 import ./money { Amount, Money }
 
 fn sample_policy() -> Policy {
@@ -77,4 +78,46 @@ test "amounts that are too large to add up are refused" {
 
   deal.sale.commission = 0.01
   expect settled(deal) fails :too_large
+}
+
+fn deal_with(trade_in: TradeIn) -> Deal { Deal { ..plain_deal(), trade_in } }
+
+test "a trade-in that's still there is handed back, and only the cash is repaid" {
+  settlement =
+    settled(deal_with(TradeIn { agreed_value: 6000, taken_by: :seller, is_resold: false }))
+  expect settlement.parts[1].handed_back_to == :buyer
+  expect settlement.payments == [refund(:seller, 14_000)]
+}
+
+test "a trade-in that was resold is paid out at its agreed value" {
+  settlement = settled(deal_with(TradeIn {
+    agreed_value: 6000,
+    taken_by: each(:seller, :marketplace),
+    is_resold: true,
+  }))
+
+  expect settlement.parts[1].handed_back_to is none
+  expect settlement.payments == [refund(:seller, 20_000)]
+}
+
+test "a marketplace that hands the trade-in back recovers what it paid the seller for it" {
+  expect settled(deal_with(TradeIn {
+    agreed_value: 6000,
+    taken_by: :marketplace,
+    is_resold: false,
+  })).payments
+    == [refund(:seller, 14_000), Transfer { from: :seller, to: :marketplace, amount: 6000 }]
+}
+
+test "a buyer who traded down repays the difference to get the trade-in back" {
+  expect settled(deal_with(TradeIn {
+    agreed_value: 23_000,
+    taken_by: :seller,
+    is_resold: false,
+  })).payments == [Transfer { from: :buyer, to: :seller, amount: 3000 }]
+}
+
+test "a trade-in that was worth nothing is still handed back" {
+  settlement = settled(deal_with(TradeIn { agreed_value: 0, taken_by: :seller, is_resold: false }))
+  expect settlement.parts[1].handed_back_to == :buyer
 }

@@ -5,6 +5,7 @@ import ./money { Amount }
 
 // Days, visits or distance. Distance can be in any unit, as long as the policy uses the same one.
 pub type Count = Int where it >= 0, "can't be negative"
+pub type Term = Int where it >= 1, "must be at least 1"
 
 pub type Party = buyer | seller | marketplace
 
@@ -27,17 +28,29 @@ pub data TradeIn {
   is_resold: Bool,
 }
 
-pub data Deal { sale: Sale, trade_in: TradeIn? = none }
+// A warranty starts on the day of delivery.
+pub data Warranty { term_days: Term, term_distance: Term? = none, claims_paid: Amount = 0 }
+
+pub data ServicePlan { visits: Term, visits_used: Count }
+  where visits_used <= visits, "more visits were used than the plan has"
+
+pub type Cover = warranty(Warranty) | service(ServicePlan)
+
+pub Cover is Json { tag = :member("type") }
+
+pub data Extra { name: Text, price: Amount, sold_by: Trader, cover: Cover }
+
+pub data Deal { sale: Sale, trade_in: TradeIn? = none, extras: List<Extra> = [] }
 
 // The cents that the buyer put in, as money or as a trade-in.
-pub spec fn Deal.cost(self) -> Int { @sale.price.units }
+pub spec fn Deal.cost(self) -> Int { @sale.price.units + @extras.sum(extra => extra.price.units) }
 
 pub spec fn Deal.trade_in_value(self) -> Int {
   if @trade_in is some(trade_in) { trade_in.agreed_value.units } else { 0 }
 }
 
 // Names one part of a deal.
-pub type Item = car | trade_in
+pub type Item = car | trade_in | extra(Text)
 
 pub data Return {
   on: time.Date,

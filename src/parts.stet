@@ -1,6 +1,7 @@
 // Decides what becomes of each part of a deal. Blame plays no part here: it only decides who bears
 // what's spent, which is the settlement's job.
-import ./deal { Deal, Item, Party, Sale, TradeIn, Trader, Usage }
+import ./deal { Deal, Extra, Item, Party, Sale, TradeIn, Trader, Usage }
+import ./extras { used_value }
 import ./money { Amount }
 import ./policy { Policy }
 
@@ -42,8 +43,20 @@ fn trade_in_part(trade_in: TradeIn) -> Part {
   }
 }
 
+fn extra_part(extra: Extra, usage: Usage) -> Part {
+  spent = used_value(extra, usage)
+  Part {
+    item: :extra(extra.name),
+    value: extra.price,
+    holder: extra.sold_by,
+    paid_out: extra.price - spent,
+    spent,
+  }
+}
+
 pub fn split(policy: Policy, deal: Deal, usage: Usage) -> List<Part> {
   var parts: List<Part> = [car_part(policy, deal.sale, usage)]
   if deal.trade_in is some(trade_in) { parts.push(trade_in_part(trade_in)) }
+  for extra in deal.extras { parts.push(extra_part(extra, usage)) }
   parts
 }

@@ -1,4 +1,4 @@
-import ./deal { TradeIn }
+import ./deal { Extra, Warranty }
 import ./money { Amount, Money }
 
 fn sample_policy() -> Policy {
@@ -120,4 +120,18 @@ test "a buyer who traded down repays the difference to get the trade-in back" {
 test "a trade-in that was worth nothing is still handed back" {
   settlement = settled(deal_with(TradeIn { agreed_value: 0, taken_by: :seller, is_resold: false }))
   expect settlement.parts[1].handed_back_to == :buyer
+}
+
+test "an extra's unused share comes from whoever sold it, and a waiver from whoever is to blame" {
+  var deal = plain_deal()
+  deal.extras.push(Extra {
+    name: "Warranty",
+    price: 1000,
+    sold_by: :marketplace,
+    cover: :warranty(Warranty { term_days: 100 }),
+  })
+
+  expect settled(deal).payments == [refund(:seller, 20_000), refund(:marketplace, 900)]
+  expect settled(deal, "hidden_damage").payments
+    == [refund(:seller, 20_100), refund(:marketplace, 900)]
 }

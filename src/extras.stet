@@ -1,0 +1,30 @@
+// Works out how much of a warranty or a service plan has been used.
+import ./deal { Count, Extra, Term, Usage, Warranty }
+import ./money { Amount, Money }
+
+// The share of the price that `used` is of `term`, rounded down to the cent.
+fn used_share(price: Amount, used: Count, term: Term) -> Amount {
+  claim result.units == min(price.units * used / term, price.units)
+
+  if used >= term { return price }
+  Money.units(Int(i128(price.units) * i128(used) / i128(term)))
+}
+
+// A warranty runs out by time or by distance, so whichever is further along counts.
+fn warranty_used(price: Amount, warranty: Warranty, usage: Usage) -> Amount {
+  var elapsed = used_share(price, usage.days, warranty.term_days)
+  if warranty.term_distance is some(term) {
+    elapsed = max(elapsed, used_share(price, usage.distance, term))
+  }
+
+  elapsed + min(warranty.claims_paid, price - elapsed)
+}
+
+pub fn used_value(extra: Extra, usage: Usage) -> Amount {
+  claim result <= extra.price
+
+  match extra.cover {
+    :warranty(warranty) => warranty_used(extra.price, warranty, usage)
+    :service(plan) => used_share(extra.price, plan.visits_used, plan.visits)
+  }
+}

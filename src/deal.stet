@@ -40,17 +40,43 @@ pub Cover is Json { tag = :member("type") }
 
 pub data Extra { name: Text, price: Amount, sold_by: Trader, cover: Cover }
 
-pub data Deal { sale: Sale, trade_in: TradeIn? = none, extras: List<Extra> = [] }
+// `recoverable` is what the registry, or whoever else got the fee, will repay its collector.
+pub data PassedOn { recoverable: Amount }
+
+pub type FeeStatus = held | passed_on(PassedOn)
+
+pub FeeStatus is Json { tag = :member("type") }
+
+// A registration fee, or anything else that was collected for someone outside the deal.
+pub data Fee { name: Text, amount: Amount, collected_by: Trader, status: FeeStatus }
+  where status.recoverable(amount) <= amount, "more is recoverable than the fee's amount"
+
+// How much of a fee its collector has, or can get back.
+pub fn FeeStatus.recoverable(self, amount: Amount) -> Amount {
+  match self {
+    :held => amount
+    :passed_on(passed_on) => passed_on.recoverable
+  }
+}
+
+pub data Deal {
+  sale: Sale,
+  trade_in: TradeIn? = none,
+  extras: List<Extra> = [],
+  fees: List<Fee> = [],
+}
 
 // The cents that the buyer put in, as money or as a trade-in.
-pub spec fn Deal.cost(self) -> Int { @sale.price.units + @extras.sum(extra => extra.price.units) }
+pub spec fn Deal.cost(self) -> Int {
+  @sale.price.units + @extras.sum(extra => extra.price.units) + @fees.sum(fee => fee.amount.units)
+}
 
 pub spec fn Deal.trade_in_value(self) -> Int {
   if @trade_in is some(trade_in) { trade_in.agreed_value.units } else { 0 }
 }
 
 // Names one part of a deal.
-pub type Item = car | trade_in | extra(Text)
+pub type Item = car | trade_in | extra(Text) | fee(Text)
 
 pub data Return {
   on: time.Date,

@@ -1,6 +1,6 @@
 // Decides what becomes of each part of a deal. Blame plays no part here: it only decides who bears
 // what's spent, which is the settlement's job.
-import ./deal { Deal, Extra, Item, Party, Sale, TradeIn, Trader, Usage }
+import ./deal { Deal, Extra, Fee, Item, Party, Sale, TradeIn, Trader, Usage }
 import ./extras { used_value }
 import ./money { Amount }
 import ./policy { Policy }
@@ -54,9 +54,21 @@ fn extra_part(extra: Extra, usage: Usage) -> Part {
   }
 }
 
+fn fee_part(fee: Fee) -> Part {
+  paid_out = fee.status.recoverable(fee.amount)
+  Part {
+    item: :fee(fee.name),
+    value: fee.amount,
+    holder: fee.collected_by,
+    paid_out,
+    spent: fee.amount - paid_out,
+  }
+}
+
 pub fn split(policy: Policy, deal: Deal, usage: Usage) -> List<Part> {
   var parts: List<Part> = [car_part(policy, deal.sale, usage)]
   if deal.trade_in is some(trade_in) { parts.push(trade_in_part(trade_in)) }
   for extra in deal.extras { parts.push(extra_part(extra, usage)) }
+  for fee in deal.fees { parts.push(fee_part(fee)) }
   parts
 }

@@ -1,4 +1,4 @@
-import ./deal { Extra, Warranty }
+import ./deal { Extra, Fee, FeeStatus, PassedOn, Warranty }
 import ./money { Amount, Money }
 
 fn sample_policy() -> Policy {
@@ -134,4 +134,22 @@ test "an extra's unused share comes from whoever sold it, and a waiver from whoe
   expect settled(deal).payments == [refund(:seller, 20_000), refund(:marketplace, 900)]
   expect settled(deal, "hidden_damage").payments
     == [refund(:seller, 20_100), refund(:marketplace, 900)]
+}
+
+fn deal_with_fee(status: FeeStatus) -> Deal {
+  fee = Fee { name: "Registration", amount: 300, collected_by: :marketplace, status }
+  Deal { ..plain_deal(), fees: [fee] }
+}
+
+test "a fee that's still held, or can all be recovered, is repaid in full" {
+  deal = deal_with_fee(each(:held, :passed_on(PassedOn { recoverable: 300 })))
+  expect settled(deal).payments == [refund(:seller, 20_000), refund(:marketplace, 300)]
+}
+
+test "what can't be recovered of a fee falls on the buyer, or on whoever is to blame" {
+  deal = deal_with_fee(:passed_on(PassedOn { recoverable: 120 }))
+  expect settled(deal).parts[1].spent == 180
+  expect settled(deal).payments == [refund(:seller, 20_000), refund(:marketplace, 120)]
+  expect settled(deal, "hidden_damage").payments
+    == [refund(:seller, 20_180), refund(:marketplace, 120)]
 }

@@ -78,10 +78,21 @@ pub spec fn Deal.trade_in_value(self) -> Int {
 // Names one part of a deal.
 pub type Item = car | trade_in | extra(Text) | fee(Text)
 
+// Another car that the buyer takes in place of a refund.
+pub data Replacement {
+  price: Amount,    // with its own extras and fees
+  sold_by: Trader,  // the marketplace, if it collects for some other seller
+}
+
 pub data Return {
   on: time.Date,
   distance: Count,  // driven since delivery
   reason: Text,     // one of the policy's reasons
+  replacement: Replacement? = none,
+}
+
+pub spec fn Return.replacement_price(self) -> Int {
+  if @replacement is some(car) { car.price.units } else { 0 }
 }
 
 pub Deal is Json

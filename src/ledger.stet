@@ -27,6 +27,7 @@ pub type Cause =
   | waived(Item)     // whoever misdescribed the car makes good what was spent
   | trade_in_credit  // the buyer gives up what the trade-in took off the bill
   | commission       // the marketplace gives up what it earned on the sale
+  | replacement      // the buyer pays for another car
 
 pub data Debt { cause: Cause, transfer: Transfer }
 

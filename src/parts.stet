@@ -1,6 +1,6 @@
 // Decides what becomes of each part of a deal. Blame plays no part here: it only decides who bears
 // what's spent, which is the settlement's job.
-import ./deal { Deal, Extra, Fee, Item, Party, Sale, TradeIn, Trader, Usage }
+import ./deal { Deal, Extra, Fee, Item, Party, Replacement, Sale, TradeIn, Trader, Usage }
 import ./extras { used_value }
 import ./money { Amount }
 import ./policy { Policy }
@@ -33,10 +33,11 @@ fn car_part(policy: Policy, sale: Sale, usage: Usage) -> Part {
   }
 }
 
-// A gain or a loss on reselling the trade-in stays with whoever resold it.
-fn trade_in_part(trade_in: TradeIn) -> Part {
+// The trade-in is paid out at its agreed value if it's gone, or if its holder also sells the
+// replacement, and so keeps it toward that car.
+fn trade_in_part(trade_in: TradeIn, replacement: Replacement?) -> Part {
   part = Part { item: :trade_in, value: trade_in.agreed_value, holder: trade_in.taken_by }
-  if trade_in.is_resold {
+  if trade_in.is_resold or replacement?.sold_by == trade_in.taken_by {
     Part { ..part, paid_out: part.value }
   } else {
     Part { ..part, handed_back_to: :buyer }
@@ -65,9 +66,9 @@ fn fee_part(fee: Fee) -> Part {
   }
 }
 
-pub fn split(policy: Policy, deal: Deal, usage: Usage) -> List<Part> {
+pub fn split(policy: Policy, deal: Deal, usage: Usage, replacement: Replacement?) -> List<Part> {
   var parts: List<Part> = [car_part(policy, deal.sale, usage)]
-  if deal.trade_in is some(trade_in) { parts.push(trade_in_part(trade_in)) }
+  if deal.trade_in is some(trade_in) { parts.push(trade_in_part(trade_in, replacement)) }
   for extra in deal.extras { parts.push(extra_part(extra, usage)) }
   for fee in deal.fees { parts.push(fee_part(fee)) }
   parts

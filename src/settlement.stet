@@ -3,10 +3,18 @@ must not panic
 
 import json { Json }
 import time
-import ./deal { Count, Deal, Party, Return, Sale, TradeIn, Usage }
+import ./deal { Count, Deal, Party, Replacement, Return, Sale, TradeIn, Usage }
 import ./ledger { Balances, Debt, Ledger, TooLarge, Transfer }
+import ./money { Amount, Money }
 import ./parts { Part, split }
 import ./policy { Policy }
+
+// How a replacement car is paid for. The settlement's payments already include this.
+pub data Carry {
+  price: Amount,
+  carried: Money,  // from the returned deal, and negative if the buyer owed money on that
+  top_up: Amount,  // what's left for the buyer to pay
+}
 
 pub data Settlement {
   parts: List<Part>,
@@ -14,6 +22,7 @@ pub data Settlement {
   debts: List<Debt>,      // the workings: who owes whom, and why
   balances: Balances,
   payments: List<Transfer>,  // the only money that has to move
+  carry: Carry?,             // none unless there's a replacement
 }
 
 pub Settlement is Json
@@ -57,9 +66,11 @@ spec fn Settlement.returns_once(self, trade_in: TradeIn) -> Bool {
 }
 
 // All the cents that the buyer leaves with, going by the payments and not by the workings.
-spec fn Settlement.buyer_gets(self, deal: Deal) -> Int {
+spec fn Settlement.buyer_gets(self, deal: Deal, request: Return) -> Int {
   cars_back = @parts.count(part => part.handed_back_to == :buyer)
-  @payments.sum(payment => payment.gain(:buyer)) + cars_back * deal.trade_in_value()
+  @payments.sum(payment => payment.gain(:buyer))
+    + cars_back * deal.trade_in_value()
+    + request.replacement_price()
 }
 
 // Reverses a deal, or says why the policy doesn't allow it.
@@ -70,7 +81,11 @@ pub fn settle(policy: Policy, deal: Deal, request: Return) -> Settlement uses no
 
   // Only the guarantee refuses a return, unless its amounts are near the most that Money holds.
   claim if succeeds { is_covered }
-  claim if is_covered and 2 * (deal.cost() + deal.trade_in_value()) <= Int.max_value() { succeeds }
+  claim if is_covered
+      and 2 * (deal.cost() + deal.trade_in_value() + request.replacement_price())
+        <= Int.max_value() {
+    succeeds
+  }
 
   // The payments balance.
   claim if succeeds {
@@ -92,18 +107,20 @@ pub fn settle(policy: Policy, deal: Deal, request: Return) -> Settlement uses no
     every part in result.parts { part.is_accounted_for() }
   }
 
-  claim if succeeds { 0 <= result.buyer_gets(deal) <= deal.cost() }
+  claim if succeeds { 0 <= result.buyer_gets(deal, request) <= deal.cost() }
   claim if succeeds and not is_misdescribed {
-    result.buyer_gets(deal) == deal.cost() - result.parts.sum(part => part.spent.units)
+    result.buyer_gets(deal, request) == deal.cost() - result.parts.sum(part => part.spent.units)
   }
 
   // The buyer of a misdescribed car loses nothing.
-  claim if succeeds and is_misdescribed { result.buyer_gets(deal) == deal.cost() }
+  claim if succeeds and is_misdescribed { result.buyer_gets(deal, request) == deal.cost() }
 
   spent_borne_by = who_bears_spent(policy, deal.sale, request.reason)
   usage = covered_usage(policy, deal.sale, request)
-  parts = split(policy, deal, usage)
-  ledger = post_debts(deal, parts, spent_borne_by) catch TooLarge(_) { fail Refusal.too_large }
+  parts = split(policy, deal, usage, request.replacement)
+  ledger = post_debts(deal, parts, spent_borne_by, request.replacement) catch TooLarge(_) {
+    fail Refusal.too_large
+  }
 
   Settlement {
     parts,
@@ -111,6 +128,7 @@ pub fn settle(policy: Policy, deal: Deal, request: Return) -> Settlement uses no
     debts: ledger.debts,
     balances: ledger.balances,
     payments: ledger.payments(),
+    carry: request.replacement.map(car => carry_into(car, ledger.balances.buyer)),
   }
 }
 
@@ -135,7 +153,12 @@ fn covered_usage(policy: Policy, sale: Sale, request: Return) -> Usage {
   Usage { days, distance: request.distance }
 }
 
-fn post_debts(deal: Deal, parts: [Part], spent_borne_by: Party) -> Ledger {
+fn post_debts(
+  deal: Deal,
+  parts: [Part],
+  spent_borne_by: Party,
+  replacement: Replacement?,
+) -> Ledger {
   var ledger = Ledger()
   for part in parts {
     ledger.owe(part.holder.party, :buyer, part.paid_out, :paid_out(part.item))
@@ -151,5 +174,17 @@ fn post_debts(deal: Deal, parts: [Part], spent_borne_by: Party) -> Ledger {
   }
 
   ledger.owe(:marketplace, :seller, deal.sale.commission, :commission)
+  if replacement is some(car) {
+    ledger.owe(:buyer, car.sold_by.party, car.price, :replacement)
+  }
+
   ledger
+}
+
+// `balance` is the buyer's, after paying for the replacement.
+fn carry_into(car: Replacement, balance: Money) -> Carry {
+  require balance.units > Int.min_value()
+
+  top_up = max(-balance, 0)
+  Carry { price: car.price, carried: car.price - top_up, top_up }
 }

@@ -153,3 +153,41 @@ test "what can't be recovered of a fee falls on the buyer, or on whoever is to b
   expect settled(deal, "hidden_damage").payments
     == [refund(:seller, 20_180), refund(:marketplace, 120)]
 }
+
+fn exchanged(deal: Deal, replacement: Replacement) -> Settlement {
+  request = Return { on: days_after_delivery(10), distance: 0, reason: "changed_mind", replacement }
+  settle(sample_policy(), deal, request)
+}
+
+test "the buyer tops up for a dearer replacement" {
+  settlement = exchanged(plain_deal(), Replacement { price: 22_000, sold_by: :marketplace })
+  expect settlement.carry == Carry { price: 22_000, carried: 20_000, top_up: 2000 }
+  expect settlement.payments == [
+    Transfer { from: :buyer, to: :marketplace, amount: 2000 },
+    Transfer { from: :seller, to: :marketplace, amount: 20_000 },
+  ]
+}
+
+test "the buyer is repaid what a cheaper replacement leaves over" {
+  settlement = exchanged(plain_deal(), Replacement { price: 15_000, sold_by: :seller })
+  expect settlement.carry == Carry { price: 15_000, carried: 15_000, top_up: 0 }
+  expect settlement.payments == [refund(:seller, 5000)]
+}
+
+test "an even swap moves no money" {
+  expect exchanged(plain_deal(), Replacement { price: 20_000, sold_by: :seller }).payments == []
+}
+
+test "whoever holds the trade-in keeps it toward a replacement of their own" {
+  deal = deal_with(TradeIn { agreed_value: 6000, taken_by: :seller, is_resold: false })
+  settlement = exchanged(deal, Replacement { price: 20_000, sold_by: :seller })
+  expect settlement.parts[1].handed_back_to is none
+  expect settlement.payments == []
+}
+
+test "what the buyer owes on the old deal is carried too" {
+  deal = deal_with(TradeIn { agreed_value: 23_000, taken_by: :seller, is_resold: false })
+  settlement = exchanged(deal, Replacement { price: 5000, sold_by: :marketplace })
+  expect settlement.parts[1].handed_back_to == :buyer
+  expect settlement.carry == Carry { price: 5000, carried: -3000, top_up: 8000 }
+}

@@ -66,7 +66,34 @@ fn fee_part(fee: Fee) -> Part {
   }
 }
 
+// The trade-in is listed once, and is either handed back or paid out in full.
+pub spec fn returns_once(parts: [Part], trade_in: TradeIn) -> Bool {
+  parts.count(part => part.item == :trade_in) == 1 and every part in parts {
+    if part.item == :trade_in {
+      if part.handed_back_to == :buyer {
+        part.paid_out == 0 and not trade_in.is_resold
+      } else {
+        part.paid_out == trade_in.agreed_value
+      }
+    }
+  }
+}
+
+pub spec fn total_paid_out(parts: [Part]) -> Int { parts.sum(part => part.paid_out.units) }
+pub spec fn total_spent(parts: [Part]) -> Int { parts.sum(part => part.spent.units) }
+
+// The trade-in is the only thing that a buyer can be handed.
+pub spec fn total_handed_back(parts: [Part], deal: Deal) -> Int {
+  if parts.any(part => part.handed_back_to == :buyer) { deal.trade_in_value() } else { 0 }
+}
+
+// Lists the car, the trade-in, the extras and the fees, in that order.
 pub fn split(policy: Policy, deal: Deal, usage: Usage, replacement: Replacement?) -> List<Part> {
+  claim every part in result { part.is_accounted_for() }
+  claim if deal.trade_in is some(trade_in) { returns_once(result, trade_in) }
+  claim total_handed_back(result, deal) + total_paid_out(result) + total_spent(result)
+    == deal.cost() + deal.trade_in_value()
+
   var parts: List<Part> = [car_part(policy, deal.sale, usage)]
   if deal.trade_in is some(trade_in) { parts.push(trade_in_part(trade_in, replacement)) }
   for extra in deal.extras { parts.push(extra_part(extra, usage)) }

@@ -6,7 +6,7 @@ import time
 import ./deal { Count, Deal, Party, Replacement, Return, Sale, TradeIn, Usage }
 import ./ledger { Balances, Debt, Ledger, TooLarge, Transfer }
 import ./money { Amount, Money }
-import ./parts { Part, split }
+import ./parts { Part, returns_once, split, total_handed_back, total_paid_out, total_spent }
 import ./policy { Policy }
 
 // How a replacement car is paid for. The settlement's payments already include this.
@@ -53,23 +53,10 @@ spec fn is_within_guarantee(policy: Policy, sale: Sale, request: Return) -> Bool
     and (if policy.max_distance is some(limit) { request.distance <= limit } else { true })
 }
 
-spec fn Settlement.returns_once(self, trade_in: TradeIn) -> Bool {
-  @parts.count(part => part.item == :trade_in) == 1 and every part in @parts {
-    if part.item == :trade_in {
-      if part.handed_back_to == :buyer {
-        part.paid_out == 0 and not trade_in.is_resold
-      } else {
-        part.paid_out == trade_in.agreed_value
-      }
-    }
-  }
-}
-
 // All the cents that the buyer leaves with, going by the payments and not by the workings.
 spec fn Settlement.buyer_gets(self, deal: Deal, request: Return) -> Int {
-  cars_back = @parts.count(part => part.handed_back_to == :buyer)
   @payments.sum(payment => payment.gain(:buyer))
-    + cars_back * deal.trade_in_value()
+    + total_handed_back(@parts, deal)
     + request.replacement_price()
 }
 
@@ -100,7 +87,7 @@ pub fn settle(policy: Policy, deal: Deal, request: Return) -> Settlement uses no
   }
 
   // The buyer gets the trade-in or its agreed value, and never both.
-  claim if succeeds and deal.trade_in is some(trade_in) { result.returns_once(trade_in) }
+  claim if succeeds and deal.trade_in is some(trade_in) { returns_once(result.parts, trade_in) }
 
   // Everything that the buyer put in comes back or is spent, and no part is overcharged.
   claim if succeeds {
@@ -109,11 +96,21 @@ pub fn settle(policy: Policy, deal: Deal, request: Return) -> Settlement uses no
 
   claim if succeeds { 0 <= result.buyer_gets(deal, request) <= deal.cost() }
   claim if succeeds and not is_misdescribed {
-    result.buyer_gets(deal, request) == deal.cost() - result.parts.sum(part => part.spent.units)
+    result.buyer_gets(deal, request) == deal.cost() - total_spent(result.parts)
   }
 
   // The buyer of a misdescribed car loses nothing.
   claim if succeeds and is_misdescribed { result.buyer_gets(deal, request) == deal.cost() }
+
+  // A replacement is paid for by the whole of the buyer's balance before any top-up.
+  claim if succeeds { result.carry?.price == request.replacement?.price }
+  claim if succeeds and result.carry is some(carry) {
+    carry.carried + carry.top_up == carry.price
+      and carry.carried.units == min(
+        carry.price.units,
+        result.buyer_gets(deal, request) - total_handed_back(result.parts, deal),
+      )
+  }
 
   spent_borne_by = who_bears_spent(policy, deal.sale, request.reason)
   usage = covered_usage(policy, deal.sale, request)
@@ -153,14 +150,27 @@ fn covered_usage(policy: Policy, sale: Sale, request: Return) -> Usage {
   Usage { days, distance: request.distance }
 }
 
+spec fn owed_to_buyer(parts: [Part], spent_borne_by: Party) -> Int {
+  total_paid_out(parts) + (if spent_borne_by == :buyer { 0 } else { total_spent(parts) })
+}
+
 fn post_debts(
   deal: Deal,
   parts: [Part],
   spent_borne_by: Party,
   replacement: Replacement?,
 ) -> Ledger {
+  spec owed = owed_to_buyer(parts, spent_borne_by)
+  spec owing = deal.trade_in_value() + (if replacement is some(car) { car.price.units } else { 0 })
+
+  claim fails == (owed + owing + deal.sale.commission.units > Int.max_value())
+  claim if succeeds { result.balances.buyer.units == owed - owing }
+
   var ledger = Ledger()
-  for part in parts {
+  for at, part in parts {
+    invariant ledger.turnover.units == owed_to_buyer(parts[..at], spent_borne_by)
+    invariant ledger.balances.buyer == ledger.turnover
+
     ledger.owe(part.holder.party, :buyer, part.paid_out, :paid_out(part.item))
     if spent_borne_by != :buyer {
       ledger.owe(spent_borne_by, :buyer, part.spent, :waived(part.item))

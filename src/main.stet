@@ -1,4 +1,4 @@
-// unwind POLICY [CASE]
+// unwind [--json] POLICY [CASE]
 //
 // Reads a policy and a returned deal as JSON, and prints their settlement.
 import cli
@@ -8,14 +8,16 @@ import system
 import ./deal { Deal, Return }
 import ./policy { Policy }
 import ./settlement { settle }
+import ./statement { statement }
 
 // Settles the return of a used car among its buyer, its seller and the marketplace.
 data Options {
-  policy: cli.File,  // the marketplace's guarantee, as JSON
-  case: cli.File?,   // the deal and its return, as JSON (default: standard input)
+  policy: cli.File,   // the marketplace's guarantee, as JSON
+  case: cli.File?,    // the deal and its return, as JSON (default: standard input)
+  prints_json: Bool,  // print the settlement as JSON
 }
 
-Options is cli.Cli { policy as "POLICY", case as "CASE" }
+Options is cli.Cli { policy as "POLICY", case as "CASE", prints_json as "--json" }
 
 data Case { deal: Deal, request: Return }
 
@@ -34,7 +36,12 @@ fn run(options: Options) {
   policy = read_json<Policy>("policy", options.policy)
   case = read_json<Case>("case", options.case)
   settlement = settle(policy, case.deal, case.request) catch e { fail Failure.refused("{e}") }
-  output = json.pretty(json.encode(settlement)) + "\n"
+  output = if options.prints_json {
+    json.pretty(json.encode(settlement)) + "\n"
+  } else {
+    statement(settlement)
+  }
+
   io.with_stdout(add => add(output)) catch e {
     fail Failure.write_failed("the output is incomplete: {e}")
   }

@@ -2,6 +2,10 @@
 import server/scenarios { CommandResult, run_command, write_file }
 
 const policy_json: [u8] = embed "../examples/policy.json"
+const changed_mind_json: [u8] = embed "../examples/changed-mind.json"
+const changed_mind_statement: [u8] = embed "../examples/changed-mind.txt"
+const exchange_json: [u8] = embed "../examples/exchange.json"
+const exchange_statement: [u8] = embed "../examples/exchange.txt"
 
 const plain_case =
   `{"deal":{"sale":{"price":9000,"delivered_on":"2027-01-04","described_by":"seller"}},`
@@ -25,8 +29,8 @@ fn failure(exit_code: u8, message: Str) -> CommandResult {
 test "a case is read from a file or from standard input" with scenarios {
   with_tool(() => {
     write_file("case", plain_case)
-    from_file = run_command("policy case")
-    expect from_file == run_command("policy", input: plain_case)
+    from_file = run_command("--json policy case")
+    expect from_file == run_command("--json policy", input: plain_case)
     expect from_file.stdout.words()
       .list()
       .join("")
@@ -52,5 +56,31 @@ test "input that makes no sense exits with 2, and says where" with scenarios {
     expect run_command("missing") == failure(2, `"missing": no such file or folder`)
     expect run_changed("9000", "-1")
       == failure(2, `in the case: "deal.sale.price": can't be negative`)
+  })
+}
+
+test "each example prints the statement that's beside it" with scenarios {
+  with_tool(() => {
+    write_file("changed-mind", changed_mind_json)
+    write_file("exchange", exchange_json)
+    expect run_command("policy changed-mind")
+      == CommandResult { stdout: changed_mind_statement.utf8_lossy() }
+    expect run_command("policy exchange")
+      == CommandResult { stdout: exchange_statement.utf8_lossy() }
+  })
+}
+
+test "a statement says so when no money moves" with scenarios {
+  with_tool(() => {
+    expect run_changed("9000", "45").stdout
+      .ends_with("what's spent.\n\nNobody has to pay anything.\n")
+  })
+}
+
+test "a name can't add a line to the statement" with scenarios {
+  with_tool(() => {
+    forged = exchange_json.utf8_lossy().replace("Registration", `\nThe seller pays the buyer 1.00`)
+    lines = run_command("policy", input: forged).stdout.count("\n")
+    expect lines == exchange_statement.utf8_lossy().count("\n")
   })
 }

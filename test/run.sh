@@ -10,7 +10,7 @@ cat > case.json <<'END'
  "return": {"on": "2027-01-08", "distance": 100, "reason": "changed_mind"}}
 END
 
-"$PROGRAM" policy.json case.json > out
+"$PROGRAM" --json policy.json case.json > out
 grep -qF '"buyer": 8950.00' out
 
 # A late return is refused, and no settlement is printed.

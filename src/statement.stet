@@ -1,0 +1,82 @@
+// Writes a settlement out for people to read.
+import unicode
+import ./deal { Item }
+import ./ledger { Cause, Debt, Transfer }
+import ./money { Money }
+import ./parts { Part }
+import ./settlement { Carry, Settlement }
+
+pub fn statement(settlement: Settlement) -> Text {
+  var sections: List<Text> = [parts_table(settlement.parts), blame_line(settlement)]
+  if not settlement.debts.is_empty() { sections.push(debts_table(settlement.debts)) }
+  if settlement.carry is some(carry) { sections.push(carry_table(carry)) }
+  sections.push(payment_lines(settlement.payments))
+  sections.join("\n")
+}
+
+fn figure(money: Money) -> Text { money.text().with_commas() }
+
+fn item_label(item: Item) -> Text {
+  match item {
+    :car => "Car"
+    :trade_in => "Trade-in"
+    :extra(name) | :fee(name) => name
+  }
+}
+
+fn cause_label(cause: Cause) -> Text {
+  match cause {
+    :paid_out(item) => "{item_label(item)}, paid out"
+    :waived(item) => "{item_label(item)}, charge waived"
+    :trade_in_credit => "Trade-in credit, reversed"
+    :commission => "Commission, returned"
+    :replacement => "Replacement car"
+  }
+}
+
+fn parts_table(parts: [Part]) -> Text {
+  var rows: List<List<Text>> = [["Part", "Value", "Paid out", "Spent", "Handed back to"]]
+  for part in parts {
+    var row: List<Text> = [
+      item_label(part.item),
+      figure(part.value),
+      figure(part.paid_out),
+      figure(part.spent),
+    ]
+    if part.handed_back_to is some(party) { row.push(party.name) }
+    rows.push(row)
+  }
+
+  unicode.format_table(rows, [:left, :right, :right, :right])
+}
+
+fn blame_line(settlement: Settlement) -> Text {
+  if settlement.spent_borne_by == :buyer { return "The buyer bears what's spent.\n" }
+  "The {settlement.spent_borne_by.name} misdescribed the car, and bears what's spent.\n"
+}
+
+fn debts_table(debts: [Debt]) -> Text {
+  var rows: List<List<Text>> = [["Owed for", "By", "To", "Amount"]]
+  for debt in debts {
+    Transfer { from, to, amount } = debt.transfer
+    rows.push([cause_label(debt.cause), from.name, to.name, figure(amount)])
+  }
+
+  unicode.format_table(rows, [:left, :left, :left, :right])
+}
+
+fn carry_table(carry: Carry) -> Text {
+  rows: List<List<Text>> = [
+    ["Replacement car", figure(carry.price)],
+    ["Balance carried", figure(carry.carried)],
+    ["Left to pay", figure(carry.top_up)],
+  ]
+  unicode.format_table(rows, [:left, :right])
+}
+
+fn payment_lines(payments: [Transfer]) -> Text {
+  if payments.is_empty() { return "Nobody has to pay anything.\n" }
+  payments
+    .map(payment => "The {payment.from.name} pays the {payment.to.name} {figure(payment.amount)}\n")
+    .join("")
+}

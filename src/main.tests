@@ -84,3 +84,26 @@ test "a name can't add a line to the statement" with scenarios {
     expect lines == exchange_statement.utf8_lossy().count("\n")
   })
 }
+
+// Each of these spoils the example in one place.
+table Mistake     | original: Str | changed: Str | message: Str {
+  part_of_a_cent  | "20000"       | "20000.001"  | "must have at most 2 digits after the point"
+  huge_price      | "20000"       | "1e30"       | "is out of range"
+  high_commission | "20000"       | "599.99"     | "the commission is more than the price"
+  no_term         | "730"         | "0"          | "must be at least 1"
+  extra_visits    | `used": 1`    | `used": 5`   | "more visits were used than the plan has"
+  high_recovery   | "120"         | "300.01"     | "more is recoverable than the fee's amount"
+  misspelled      | "trade_in"    | "tradein"    | "tradein isn't allowed here"
+  no_such_day     | "01-16"       | "02-30"      | "must be a date"
+  driven_backward | "650"         | "-1"         | "can't be negative"
+}
+
+test "a deal that can't be right isn't settled" with scenarios {
+  mistake = each(Mistake.all)
+  with_tool(() => {
+    input = changed_mind_json.utf8_lossy().replace(mistake.original, mistake.changed)
+    outcome = run_command("policy", input: input)
+    expect outcome.exit_code == 2 and outcome.stdout == ""
+    expect outcome.stderr.contains(mistake.message)
+  })
+}

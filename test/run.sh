@@ -19,3 +19,18 @@ sed s/2027-01-08/2027-03-01/ case.json | "$PROGRAM" policy.json > out 2> err || 
 test "$code" = 1
 test ! -s out
 grep -qF 'the guarantee ends on day 30' err
+
+# A deal can have any number of parts. Here 200,000 fees of a cent add 2,000.00 to the refund.
+awk 'BEGIN {
+  print "{\"deal\": {\"fees\": ["
+  for (i = 0; i < 200000; i++) {
+    printf "%s{\"name\": \"Fee %d\", \"amount\": 0.01, ", (i ? "," : ""), i
+    print "\"collected_by\": \"seller\", \"status\": {\"type\": \"held\"}}"
+  }
+  print "],"
+}' > large.json
+sed 's/{"deal": {//' case.json >> large.json
+"$PROGRAM" policy.json large.json > out
+test "$(tail -n 1 out)" = 'The seller pays the buyer 10,950.00'
+"$PROGRAM" --json policy.json large.json > out
+grep -qF '"buyer": 10950.00' out

@@ -8,6 +8,7 @@ import ./ledger { Balances, Debt, Ledger, TooLarge, Transfer }
 import ./money { Amount, Money }
 import ./parts { Part, returns_once, split, total_handed_back, total_paid_out, total_spent }
 import ./policy { Policy }
+import ./rules { lists_deal }
 
 // How a replacement car is paid for. The settlement's payments already include this.
 pub data Carry {
@@ -85,6 +86,9 @@ pub fn settle(policy: Policy, deal: Deal, request: Return) -> Settlement uses no
   claim if succeeds {
     result.balances.buyer + result.balances.seller + result.balances.marketplace == 0
   }
+
+  // The parts are the deal's own, and each thing that's handed back goes to its first owner.
+  claim if succeeds { lists_deal(result.parts, deal, request.replacement) }
 
   // The buyer gets the trade-in or its agreed value, and never both.
   claim if succeeds and deal.trade_in is some(trade_in) { returns_once(result.parts, trade_in) }

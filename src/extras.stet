@@ -1,6 +1,7 @@
 // Works out how much of a warranty or a service plan has been used.
 import ./deal { Count, Extra, Term, Usage, Warranty }
 import ./money { Amount, Money }
+import ./rules { extra_spent }
 
 // The share of the price that `used` is of `term`, rounded down to the cent.
 fn used_share(price: Amount, used: Count, term: Term) -> Amount {
@@ -22,6 +23,7 @@ fn warranty_used(price: Amount, warranty: Warranty, usage: Usage) -> Amount {
 
 pub fn used_value(extra: Extra, usage: Usage) -> Amount {
   claim result <= extra.price
+  claim result.units == extra_spent(extra, usage.days, usage.distance)
 
   match extra.cover {
     :warranty(warranty) => warranty_used(extra.price, warranty, usage)

@@ -4,7 +4,7 @@ import ./deal { Deal, Extra, Fee, Item, Party, Replacement, Sale, TradeIn, Trade
 import ./extras { used_value }
 import ./money { Amount }
 import ./policy { Policy }
-import ./rules { lists_deal }
+import ./rules { lists_deal, lists_spent }
 
 // One part of a deal, and what becomes of it.
 pub data Part {
@@ -91,6 +91,7 @@ pub spec fn total_handed_back(parts: [Part], deal: Deal) -> Int {
 // Lists the car, the trade-in, the extras and the fees, in that order.
 pub fn split(policy: Policy, deal: Deal, usage: Usage, replacement: Replacement?) -> List<Part> {
   claim lists_deal(result, deal, replacement)
+  claim lists_spent(result, policy, deal, usage.days, usage.distance)
   claim every part in result { part.is_accounted_for() }
   claim if deal.trade_in is some(trade_in) { returns_once(result, trade_in) }
   claim total_handed_back(result, deal) + total_paid_out(result) + total_spent(result)

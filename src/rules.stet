@@ -3,18 +3,23 @@
 // both.
 import ./deal { Deal, Extra, Fee, Replacement, Sale, TradeIn }
 import ./parts { Part }
+import ./policy { Policy }
 
 // Each part of the deal is listed once and in order, and nothing else is.
 pub spec fn lists_deal(parts: [Part], deal: Deal, replacement: Replacement?) -> Bool {
-  first_extra = if deal.trade_in is none { 1 } else { 2 }
-  first_fee = first_extra + deal.extras.size
-
-  parts.size == first_fee + deal.fees.size
+  parts.size == first_fee(deal) + deal.fees.size
     and is_car(parts[0], deal.sale)
     and (if deal.trade_in is some(trade_in) { is_trade_in(parts[1], trade_in, replacement) })
-    and (every at, extra in deal.extras { is_extra(parts[first_extra + at], extra) })
-    and (every at, fee in deal.fees { is_fee(parts[first_fee + at], fee) })
+    and (every at, extra in deal.extras { is_extra(parts[first_extra(deal) + at], extra) })
+    and (every at, fee in deal.fees { is_fee(parts[first_fee(deal) + at], fee) })
 }
+
+// The positions of those parts, which follow the car and any trade-in.
+spec fn first_extra(deal: Deal) -> Int {
+  if deal.trade_in is none { 1 } else { 2 }
+}
+
+spec fn first_fee(deal: Deal) -> Int { first_extra(deal) + deal.extras.size }
 
 // The car goes back to the seller, whoever described it.
 spec fn is_car(part: Part, sale: Sale) -> Bool {
@@ -52,4 +57,46 @@ spec fn is_fee(part: Part, fee: Fee) -> Bool {
     and part.value == fee.amount
     and part.holder == fee.collected_by
     and part.handed_back_to is none
+}
+
+// What's listed as spent is what was used up, after this many days and this much distance.
+pub spec fn lists_spent(
+  parts: [Part],
+  policy: Policy,
+  deal: Deal,
+  days: Int,
+  distance: Int,
+) -> Bool {
+  parts.size == first_fee(deal) + deal.fees.size
+    and parts[0].spent.units == car_spent(policy, deal.sale, distance)
+    and (if deal.trade_in is not none { parts[1].spent == 0 })
+    and (every at, extra in deal.extras {
+      parts[first_extra(deal) + at].spent.units == extra_spent(extra, days, distance)
+    })
+    and (every at, fee in deal.fees { parts[first_fee(deal) + at].spent.units == fee_spent(fee) })
+}
+
+// These three are in cents, rounded down. A rate's units are hundredths of a cent.
+spec fn car_spent(policy: Policy, sale: Sale, distance: Int) -> Int {
+  min(max(distance - policy.free_distance, 0) * policy.distance_rate.units / 100, sale.price.units)
+}
+
+pub spec fn extra_spent(extra: Extra, days: Int, distance: Int) -> Int {
+  price = extra.price.units
+  match extra.cover {
+    :service(plan) => price * plan.visits_used / plan.visits
+    :warranty(warranty) => {
+      by_time = price * days / warranty.term_days
+      by_distance = if warranty.term_distance is some(term) { price * distance / term } else { 0 }
+      min(max(by_time, by_distance) + warranty.claims_paid.units, price)
+    }
+  }
+}
+
+spec fn fee_spent(fee: Fee) -> Int {
+  if fee.status is :passed_on(passed_on) {
+    fee.amount.units - passed_on.recoverable.units
+  } else {
+    0
+  }
 }

@@ -8,7 +8,7 @@ import ./ledger { Balances, Debt, Ledger, TooLarge, Transfer }
 import ./money { Amount, Money }
 import ./parts { Part, returns_once, split, total_handed_back, total_paid_out, total_spent }
 import ./policy { Policy }
-import ./rules { lists_deal }
+import ./rules { lists_deal, lists_spent }
 
 // How a replacement car is paid for. The settlement's payments already include this.
 pub data Carry {
@@ -66,6 +66,7 @@ pub fn settle(policy: Policy, deal: Deal, request: Return) -> Settlement uses no
   spec is_covered =
     policy.reasons.has(request.reason) and is_within_guarantee(policy, deal.sale, request)
   spec is_misdescribed = policy.reasons.get(request.reason) == :misdescribed
+  spec days = time.days_between(deal.sale.delivered_on, request.on)
 
   // Only the guarantee refuses a return, unless its amounts are near the most that Money holds.
   claim if succeeds { is_covered }
@@ -89,6 +90,9 @@ pub fn settle(policy: Policy, deal: Deal, request: Return) -> Settlement uses no
 
   // The parts are the deal's own, and each thing that's handed back goes to its first owner.
   claim if succeeds { lists_deal(result.parts, deal, request.replacement) }
+  claim if succeeds {
+    lists_spent(result.parts, policy, deal, days, request.distance)
+  }
 
   // The buyer gets the trade-in or its agreed value, and never both.
   claim if succeeds and deal.trade_in is some(trade_in) { returns_once(result.parts, trade_in) }

@@ -15,6 +15,9 @@ pub table Trader | party: Party {
   marketplace    | :marketplace
 }
 
+// Claims name a trader's party by this column, as the code does, so it has a claim of its own.
+claim Trader.seller.party == :seller and Trader.marketplace.party == :marketplace
+
 pub data Sale {
   price: Amount,           // of the car alone, before any trade-in is taken off
   commission: Amount = 0,  // what the seller paid the marketplace out of the price

@@ -4,7 +4,7 @@ import ./deal { Deal, Extra, Fee, Item, Party, Replacement, Sale, TradeIn, Trade
 import ./extras { used_value }
 import ./money { Amount }
 import ./policy { Policy }
-import ./rules { lists_deal, lists_spent }
+import ./rules { credits, from_extras, from_fees, handed_over, lists_deal, lists_spent, takings }
 
 // One part of a deal, and what becomes of it.
 pub data Part {
@@ -83,6 +83,10 @@ pub spec fn returns_once(parts: [Part], trade_in: TradeIn) -> Bool {
 pub spec fn total_paid_out(parts: [Part]) -> Int { parts.sum(part => part.paid_out.units) }
 pub spec fn total_spent(parts: [Part]) -> Int { parts.sum(part => part.spent.units) }
 
+pub spec fn paid_out_by(trader: Trader, parts: [Part]) -> Int {
+  parts.sum(part => if part.holder == trader { part.paid_out.units } else { 0 })
+}
+
 // The trade-in is the only thing that a buyer can be handed.
 pub spec fn total_handed_back(parts: [Part], deal: Deal) -> Int {
   if parts.any(part => part.handed_back_to == :buyer) { deal.trade_in_value() } else { 0 }
@@ -96,10 +100,42 @@ pub fn split(policy: Policy, deal: Deal, usage: Usage, replacement: Replacement?
   claim if deal.trade_in is some(trade_in) { returns_once(result, trade_in) }
   claim total_handed_back(result, deal) + total_paid_out(result) + total_spent(result)
     == deal.cost() + deal.trade_in_value()
+  claim every trader: Trader {
+    paid_out_by(trader, result) + handed_over(trader, deal, replacement)
+      == takings(trader, policy, deal, usage.days, usage.distance)
+        + credits(trader, deal, replacement)
+  }
 
   var parts: List<Part> = [car_part(policy, deal.sale, usage)]
   if deal.trade_in is some(trade_in) { parts.push(trade_in_part(trade_in, replacement)) }
-  for extra in deal.extras { parts.push(extra_part(extra, usage)) }
-  for fee in deal.fees { parts.push(fee_part(fee)) }
+
+  // The invariants say what each loop adds to the totals. The proof is slow without them.
+  spec cars = parts
+  for at, extra in deal.extras {
+    invariant total_paid_out(parts) + total_spent(parts)
+      == total_paid_out(cars) + total_spent(cars) + deal.extras[..at].sum(done => done.price.units)
+    invariant every trader: Trader {
+      paid_out_by(trader, parts)
+        == paid_out_by(trader, cars)
+          + from_extras(trader, deal.extras[..at], usage.days, usage.distance)
+    }
+
+    parts.push(extra_part(extra, usage))
+  }
+
+  spec before_fees = parts
+  for at, fee in deal.fees {
+    invariant total_paid_out(parts) + total_spent(parts)
+      == total_paid_out(before_fees)
+        + total_spent(before_fees)
+        + deal.fees[..at].sum(done => done.amount.units)
+    invariant every trader: Trader {
+      paid_out_by(trader, parts)
+        == paid_out_by(trader, before_fees) + from_fees(trader, deal.fees[..at])
+    }
+
+    parts.push(fee_part(fee))
+  }
+
   parts
 }

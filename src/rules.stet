@@ -1,7 +1,7 @@
 // What a settlement has to say, in the terms that the claims on `settle` use. These functions work
 // from the caller's facts, and call none of the code that they judge, so one slip can't change
 // both.
-import ./deal { Deal, Extra, Fee, Replacement, Sale, TradeIn }
+import ./deal { Deal, Extra, Fee, Replacement, Sale, TradeIn, Trader }
 import ./parts { Part }
 import ./policy { Policy }
 
@@ -99,4 +99,44 @@ spec fn fee_spent(fee: Fee) -> Int {
   } else {
     0
   }
+}
+
+// The cents that a trader is up once the car is back, if nothing were repaid: what it was paid,
+// less what was used up of the things that it sold or collected for. The trade-in was swapped for
+// its agreed value, which left nobody up or down.
+pub spec fn takings(trader: Trader, policy: Policy, deal: Deal, days: Int, distance: Int) -> Int {
+  sale = deal.sale
+  from_car = match trader {
+    :seller => sale.price.units - sale.commission.units - car_spent(policy, sale, distance)
+    :marketplace => sale.commission.units
+  }
+
+  from_car + from_extras(trader, deal.extras, days, distance) + from_fees(trader, deal.fees)
+}
+
+pub spec fn from_extras(trader: Trader, extras: [Extra], days: Int, distance: Int) -> Int {
+  extras.sum(extra => {
+    if extra.sold_by == trader { extra.price.units - extra_spent(extra, days, distance) } else { 0 }
+  })
+}
+
+pub spec fn from_fees(trader: Trader, fees: [Fee]) -> Int {
+  fees.sum(fee => if fee.collected_by == trader { fee.amount.units - fee_spent(fee) } else { 0 })
+}
+
+// The cents' worth of cars that a trader hands the buyer: the trade-in, a replacement or both.
+pub spec fn handed_over(trader: Trader, deal: Deal, replacement: Replacement?) -> Int {
+  returns_trade_in = deal.trade_in is some(trade_in)
+    and trade_in.taken_by == trader
+    and goes_back(trade_in, replacement)
+  (if returns_trade_in { deal.trade_in_value() } else { 0 })
+    + (if replacement is some(car) and car.sold_by == trader { car.price.units } else { 0 })
+}
+
+// The cents that a trader is owed apart from the parts: for the trade-in that it credited, the
+// commission that it paid and a replacement that it sells. The marketplace owes the commission.
+pub spec fn credits(trader: Trader, deal: Deal, replacement: Replacement?) -> Int {
+  (if deal.trade_in?.taken_by == trader { deal.trade_in_value() } else { 0 })
+    + (if trader == :seller { deal.sale.commission.units } else { -deal.sale.commission.units })
+    + (if replacement is some(car) and car.sold_by == trader { car.price.units } else { 0 })
 }

@@ -3,12 +3,14 @@ must not panic
 
 import json { Json }
 import time
-import ./deal { Count, Deal, Party, Replacement, Return, Sale, TradeIn, Usage }
+import ./deal { Count, Deal, Party, Replacement, Return, Sale, TradeIn, Trader, Usage }
 import ./ledger { Balances, Debt, Ledger, TooLarge, Transfer }
 import ./money { Amount, Money }
-import ./parts { Part, returns_once, split, total_handed_back, total_paid_out, total_spent }
+import ./parts {
+  Part, paid_out_by, returns_once, split, total_handed_back, total_paid_out, total_spent,
+}
 import ./policy { Policy }
-import ./rules { lists_deal, lists_spent }
+import ./rules { credits, handed_over, lists_deal, lists_spent, takings }
 
 // How a replacement car is paid for. The settlement's payments already include this.
 pub data Carry {
@@ -110,6 +112,22 @@ pub fn settle(policy: Policy, deal: Deal, request: Return) -> Settlement uses no
   // The buyer of a misdescribed car loses nothing.
   claim if succeeds and is_misdescribed { result.buyer_gets(deal, request) == deal.cost() }
 
+  // The seller and the marketplace each end up where they were before the sale, except that
+  // whoever misdescribed the car is down by all that's spent.
+  claim if succeeds {
+    result.spent_borne_by == if is_misdescribed { deal.sale.described_by.party } else { :buyer }
+  }
+
+  claim if succeeds {
+    every trader: Trader {
+      is_to_blame = is_misdescribed and trader == deal.sale.described_by
+      takings(trader, policy, deal, days, request.distance)
+          + result.payments.sum(payment => payment.gain(trader.party))
+          - handed_over(trader, deal, request.replacement)
+        == if is_to_blame { -total_spent(result.parts) } else { 0 }
+    }
+  }
+
   // A replacement is paid for by the whole of the buyer's balance before any top-up.
   claim if succeeds { result.carry?.price == request.replacement?.price }
   claim if succeeds and result.carry is some(carry) {
@@ -162,6 +180,10 @@ spec fn owed_to_buyer(parts: [Part], spent_borne_by: Party) -> Int {
   total_paid_out(parts) + (if spent_borne_by == :buyer { 0 } else { total_spent(parts) })
 }
 
+spec fn owed_by(trader: Trader, parts: [Part], spent_borne_by: Party) -> Int {
+  paid_out_by(trader, parts) + (if spent_borne_by == trader.party { total_spent(parts) } else { 0 })
+}
+
 fn post_debts(
   deal: Deal,
   parts: [Part],
@@ -173,11 +195,20 @@ fn post_debts(
 
   claim fails == (owed + owing + deal.sale.commission.units > Int.max_value())
   claim if succeeds { result.balances.buyer.units == owed - owing }
+  claim if succeeds {
+    every trader: Trader {
+      result.balances.of(trader.party).units
+        == credits(trader, deal, replacement) - owed_by(trader, parts, spent_borne_by)
+    }
+  }
 
   var ledger = Ledger()
   for at, part in parts {
     invariant ledger.turnover.units == owed_to_buyer(parts[..at], spent_borne_by)
     invariant ledger.balances.buyer == ledger.turnover
+    invariant every trader: Trader {
+      ledger.balances.of(trader.party).units == -owed_by(trader, parts[..at], spent_borne_by)
+    }
 
     ledger.owe(part.holder.party, :buyer, part.paid_out, :paid_out(part.item))
     if spent_borne_by != :buyer {

@@ -100,6 +100,7 @@ pub fn split(policy: Policy, deal: Deal, usage: Usage, replacement: Replacement?
   claim if deal.trade_in is some(trade_in) { returns_once(result, trade_in) }
   claim total_handed_back(result, deal) + total_paid_out(result) + total_spent(result)
     == deal.cost() + deal.trade_in_value()
+  claim 0 <= total_spent(result) <= deal.cost()
   claim every trader: Trader {
     paid_out_by(trader, result) + handed_over(trader, deal, replacement)
       == takings(trader, policy, deal, usage.days, usage.distance)

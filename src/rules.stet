@@ -1,7 +1,9 @@
 // What a settlement has to say, in the terms that the claims on `settle` use. These functions work
 // from the caller's facts, and call none of the code that they judge, so one slip can't change
 // both.
-import ./deal { Deal, Extra, Fee, Replacement, Sale, TradeIn, Trader }
+import ./deal { Deal, Extra, Fee, Party, Replacement, Sale, TradeIn, Trader }
+import ./ledger { Cause, Debt, Transfer }
+import ./money { Amount }
 import ./parts { Part }
 import ./policy { Policy }
 
@@ -139,4 +141,46 @@ pub spec fn credits(trader: Trader, deal: Deal, replacement: Replacement?) -> In
   (if deal.trade_in?.taken_by == trader { deal.trade_in_value() } else { 0 })
     + (if trader == :seller { deal.sale.commission.units } else { -deal.sale.commission.units })
     + (if replacement is some(car) and car.sold_by == trader { car.price.units } else { 0 })
+}
+
+// Every debt that the return gives rise to, each under its own cause.
+pub spec fn debts_of(
+  parts: [Part],
+  spent_borne_by: Party,
+  deal: Deal,
+  replacement: Replacement?,
+) -> [Debt] {
+  for_trade_in = if deal.trade_in is some(trade_in) {
+    debt(:trade_in_credit, :buyer, trade_in.taken_by.party, trade_in.agreed_value)
+  } else {
+    []
+  }
+
+  for_replacement = if replacement is some(car) {
+    debt(:replacement, :buyer, car.sold_by.party, car.price)
+  } else {
+    []
+  }
+
+  debts_for_parts(parts, spent_borne_by)
+    + for_trade_in
+    + debt(:commission, :marketplace, :seller, deal.sale.commission)
+    + for_replacement
+}
+
+pub spec fn debts_for_parts(parts: [Part], spent_borne_by: Party) -> [Debt] {
+  parts.flat_map(part => {
+    waived = if spent_borne_by == :buyer {
+      []
+    } else {
+      debt(:waived(part.item), spent_borne_by, :buyer, part.spent)
+    }
+
+    debt(:paid_out(part.item), part.holder.party, :buyer, part.paid_out) + waived
+  })
+}
+
+// A debt of nothing isn't listed.
+spec fn debt(cause: Cause, from: Party, to: Party, amount: Amount) -> [Debt] {
+  if amount == 0 { [] } else { [Debt { cause, transfer: Transfer { from, to, amount } }] }
 }

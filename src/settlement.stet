@@ -10,7 +10,7 @@ import ./parts {
   Part, paid_out_by, returns_once, split, total_handed_back, total_paid_out, total_spent,
 }
 import ./policy { Policy }
-import ./rules { credits, handed_over, lists_deal, lists_spent, takings }
+import ./rules { credits, debts_for_parts, debts_of, handed_over, lists_deal, lists_spent, takings }
 
 // How a replacement car is paid for. The settlement's payments already include this.
 pub data Carry {
@@ -94,6 +94,11 @@ pub fn settle(policy: Policy, deal: Deal, request: Return) -> Settlement uses no
   claim if succeeds { lists_deal(result.parts, deal, request.replacement) }
   claim if succeeds {
     lists_spent(result.parts, policy, deal, days, request.distance)
+  }
+
+  // The workings give each debt its true cause, parties and amount.
+  claim if succeeds {
+    result.debts == debts_of(result.parts, result.spent_borne_by, deal, request.replacement)
   }
 
   // The buyer gets the trade-in or its agreed value, and never both.
@@ -196,6 +201,10 @@ fn post_debts(
   claim fails == (owed + owing + deal.sale.commission.units > Int.max_value())
   claim if succeeds { result.balances.buyer.units == owed - owing }
   claim if succeeds {
+    result.debts == debts_of(parts, spent_borne_by, deal, replacement)
+  }
+
+  claim if succeeds {
     every trader: Trader {
       result.balances.of(trader.party).units
         == credits(trader, deal, replacement) - owed_by(trader, parts, spent_borne_by)
@@ -206,6 +215,7 @@ fn post_debts(
   for at, part in parts {
     invariant ledger.turnover.units == owed_to_buyer(parts[..at], spent_borne_by)
     invariant ledger.balances.buyer == ledger.turnover
+    invariant ledger.debts == debts_for_parts(parts[..at], spent_borne_by)
     invariant every trader: Trader {
       ledger.balances.of(trader.party).units == -owed_by(trader, parts[..at], spent_borne_by)
     }

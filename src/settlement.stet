@@ -78,6 +78,16 @@ pub fn settle(policy: Policy, deal: Deal, request: Return) -> Settlement uses no
     succeeds
   }
 
+  // A refusal gives a true reason, with the true figures.
+  claim if fails :unknown_reason { not policy.reasons.has(request.reason) }
+  claim if fails :before_delivery { days < 0 }
+  claim if fails :too_late(day, limit) { day == days and limit == policy.max_days and day > limit }
+  claim if fails :too_far(distance, limit) {
+    distance == request.distance and policy.max_distance == limit and distance > limit
+  }
+
+  claim if fails :too_large { is_covered }
+
   // The payments balance.
   claim if succeeds {
     every party: Party {
@@ -88,6 +98,13 @@ pub fn settle(policy: Policy, deal: Deal, request: Return) -> Settlement uses no
 
   claim if succeeds {
     result.balances.buyer + result.balances.seller + result.balances.marketplace == 0
+  }
+
+  // Money only moves from a party that owes overall to one that's owed.
+  claim if succeeds {
+    result.payments.size <= 2 and every payment in result.payments {
+      payment.amount > 0 and result.balances.of(payment.from) < 0 < result.balances.of(payment.to)
+    }
   }
 
   // The parts are the deal's own, and each thing that's handed back goes to its first owner.

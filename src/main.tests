@@ -6,6 +6,8 @@ const changed_mind_json: [u8] = embed "../examples/changed-mind.json"
 const changed_mind_statement: [u8] = embed "../examples/changed-mind.txt"
 const exchange_json: [u8] = embed "../examples/exchange.json"
 const exchange_statement: [u8] = embed "../examples/exchange.txt"
+const traded_down_json: [u8] = embed "../examples/traded-down.json"
+const traded_down_statement: [u8] = embed "../examples/traded-down.txt"
 
 const plain_case =
   `{"deal":{"sale":{"price":9000,"delivered_on":"2027-01-04","described_by":"seller"}},`
@@ -63,10 +65,13 @@ test "each example prints the statement that's beside it" with scenarios {
   with_tool(() => {
     write_file("changed-mind", changed_mind_json)
     write_file("exchange", exchange_json)
+    write_file("traded-down", traded_down_json)
     expect run_command("policy changed-mind")
       == CommandResult { stdout: changed_mind_statement.utf8_lossy() }
     expect run_command("policy exchange")
       == CommandResult { stdout: exchange_statement.utf8_lossy() }
+    expect run_command("policy traded-down")
+      == CommandResult { stdout: traded_down_statement.utf8_lossy() }
   })
 }
 

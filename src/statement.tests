@@ -1,0 +1,79 @@
+// Reads statements back, and checks each word and figure against the settlement.
+import random
+import ./samples { draw_deal, draw_policy, draw_return }
+import ./settlement { settle }
+
+test figure {
+  0            => "0.00"
+  -0.05        => "-0.05"
+  -100         => "-100.00"
+  999.99       => "999.99"
+  1000         => "1,000.00"
+  -100_000     => "-100,000.00"
+  1_234_567.89 => "1,234,567.89"
+}
+
+// The words on each line that isn't blank, without the padding or the commas.
+fn plain_lines(text: Str) -> List<Text> {
+  text.replace(",", "")
+    .lines()
+    .filter(line => not line.is_empty())
+    .map(line => line.words().list().join(" "))
+}
+
+fn name_of(item: Item) -> Text {
+  match item {
+    :car => "Car"
+    :trade_in => "Trade-in"
+    :extra(name) => name
+    :fee(name) => name
+  }
+}
+
+fn expected_lines(settlement: Settlement) -> List<Text> {
+  var lines: List<Text> = ["Part Value Paid out Spent Handed back to"]
+  for part in settlement.parts {
+    recipient: Text = if part.handed_back_to is some(party) { " {party.name}" } else { "" }
+    lines.push("{name_of(part.item)} {part.value} {part.paid_out} {part.spent}{recipient}")
+  }
+
+  lines.push(match settlement.spent_borne_by {
+    :buyer => "The buyer bears what's spent."
+    :seller => "The seller misdescribed the car and bears what's spent."
+    :marketplace => "The marketplace misdescribed the car and bears what's spent."
+  })
+
+  if settlement.debts.size > 0 { lines.push("Owed for By To Amount") }
+  for debt in settlement.debts {
+    cause: Text = match debt.cause {
+      :paid_out(item) => "{name_of(item)} paid out"
+      :waived(item) => "{name_of(item)} charge waived"
+      :trade_in_credit => "Trade-in credit reversed"
+      :commission => "Commission returned"
+      :replacement => "Replacement car"
+    }
+
+    lines.push("{cause} {debt.transfer.from.name} {debt.transfer.to.name} {debt.transfer.amount}")
+  }
+
+  if settlement.carry is some(carry) {
+    lines.push("Replacement car {carry.price}")
+    lines.push("Balance carried {carry.carried}")
+    lines.push("Left to pay {carry.top_up}")
+  }
+
+  if settlement.payments.size == 0 { lines.push("Nobody has to pay anything.") }
+  for payment in settlement.payments {
+    lines.push("The {payment.from.name} pays the {payment.to.name} {payment.amount}")
+  }
+
+  lines
+}
+
+test "a statement says all that its settlement does, and nothing else" {
+  var rng = random.new(2)
+  for _ in 0..1000 {
+    settlement = settle(draw_policy(edit rng), draw_deal(edit rng), draw_return(edit rng))
+    expect plain_lines(statement(settlement)) == expected_lines(settlement)
+  }
+}

@@ -8,6 +8,7 @@ const exchange_json: [u8] = embed "../examples/exchange.json"
 const exchange_statement: [u8] = embed "../examples/exchange.txt"
 const traded_down_json: [u8] = embed "../examples/traded-down.json"
 const traded_down_statement: [u8] = embed "../examples/traded-down.txt"
+const traded_down_settlement: [u8] = embed "../examples/traded-down.settled.json"
 
 const plain_case =
   `{"deal":{"sale":{"price":9000,"delivered_on":"2027-01-04","described_by":"seller"}},`
@@ -72,6 +73,24 @@ test "each example prints the statement that's beside it" with scenarios {
       == CommandResult { stdout: exchange_statement.utf8_lossy() }
     expect run_command("policy traded-down")
       == CommandResult { stdout: traded_down_statement.utf8_lossy() }
+  })
+}
+
+// Other programs read these names, and this example has every field and every cause of a debt.
+test "--json prints the whole settlement" with scenarios {
+  with_tool(() => {
+    expect run_command("--json policy", input: traded_down_json)
+      == CommandResult { stdout: traded_down_settlement.utf8_lossy() }
+  })
+}
+
+test "--json keeps empty lists, and leaves out the carry if there's no replacement" with scenarios {
+  with_tool(() => {
+    output = run_command("--json policy", input: plain_case.replace("9000", "45")).stdout
+    expect output.words().list().join("")
+      == `{"parts":[{"item":"car","value":45.00,"holder":"seller","handed_back_to":"seller",`
+        + `"paid_out":0.00,"spent":45.00}],"spent_borne_by":"buyer","debts":[],`
+        + `"balances":{"buyer":0.00,"seller":0.00,"marketplace":0.00},"payments":[]}`
   })
 }
 

@@ -42,9 +42,9 @@ fn run(options: Options) {
     statement(settlement)
   }
 
-  io.with_stdout(add => add(output)) catch e {
-    fail Failure.write_failed("the output is incomplete: {e}")
-  }
+  // With any other way of printing, a closed pipe would end the program before it could report
+  // that.
+  io.write_stdout(output) catch e { fail Failure.write_failed("the output is incomplete: {e}") }
 }
 
 fn report_error(exit_code: u8, message: Str) -> u8 {

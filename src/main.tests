@@ -1,5 +1,5 @@
 // These tests run the real main on a simulated machine.
-import server/scenarios { CommandResult, run_command, write_file }
+import server/scenarios { CommandResult, run_command, start_command, write_file }
 
 const policy_json: [u8] = embed "../examples/policy.json"
 const changed_mind_json: [u8] = embed "../examples/changed-mind.json"
@@ -51,6 +51,8 @@ test "a refusal exits with 1, and says why" with scenarios {
       == failure(1, "refused: the distance driven is 1501, and the guarantee allows 1500")
     expect run_changed("changed_mind", "bored")
       == failure(1, "refused: the policy doesn't list that reason")
+    expect run_changed("9000", `92233720368547758.07,"commission":1000`)
+      == failure(1, "refused: the amounts are too large to add up")
   })
 }
 
@@ -59,6 +61,27 @@ test "input that makes no sense exits with 2, and says where" with scenarios {
     expect run_command("missing") == failure(2, `"missing": no such file or folder`)
     expect run_changed("9000", "-1")
       == failure(2, `in the case: "deal.sale.price": can't be negative`)
+  })
+}
+
+test "a mistake in the arguments exits with 2" with scenarios {
+  arguments = each("", "--jsn policy", "policy case extra")
+  with_tool(() => {
+    outcome = run_command(arguments)
+    expect outcome.exit_code == 2 and outcome.stdout == ""
+    expect outcome.stderr.ends_with("(see --help)\n")
+  })
+}
+
+test "a settlement that nobody is left to read exits with 3" with scenarios {
+  arguments = each("policy", "--json policy")
+  with_tool(() => {
+    tool = start_command(arguments)
+    tool.close_output()
+    tool.type_text(plain_case)
+    tool.close_input()
+    expect tool.wait_for_exit(5s) == 3
+    expect tool.stderr().starts_with("unwind: the output is incomplete: ")
   })
 }
 

@@ -20,6 +20,14 @@ test "$code" = 1
 test ! -s out
 grep -qF 'the guarantee ends on day 30' err
 
+# Output that can't be written exits with 3. Only some systems have a device that's always full.
+if [ -c /dev/full ]; then
+  code=0
+  "$PROGRAM" policy.json case.json > /dev/full 2> err || code=$?
+  test "$code" = 3
+  grep -qF 'the output is incomplete' err
+fi
+
 # A deal can have any number of parts. Here 200,000 fees of a cent add 2,000.00 to the refund.
 awk 'BEGIN {
   print "{\"deal\": {\"fees\": ["
@@ -34,3 +42,12 @@ sed 's/{"deal": {//' case.json >> large.json
 test "$(tail -n 1 out)" = 'The seller pays the buyer 10,950.00'
 "$PROGRAM" --json policy.json large.json > out
 grep -qF '"buyer": 10950.00' out
+
+# That's far more than a pipe holds, so a reader that stops at the first line loses the rest.
+{
+  code=0
+  "$PROGRAM" policy.json large.json 2> err || code=$?
+  echo "$code" > code
+} | head -n 1 > out
+test "$(cat code)" = 3
+grep -qF 'the output is incomplete' err

@@ -154,3 +154,103 @@ test "a deal that can't be right isn't settled" with scenarios {
     expect outcome.stderr.contains(mistake.message)
   })
 }
+
+// Runs the traded-down example with one field set to other JSON, or left out if that's none. The
+// path is written as in an error message, and the policy's fields are the ones with no dot.
+fn run_with_field(path: Str, value: Str?) -> CommandResult {
+  var policy = parsed(policy_json), case = parsed(traded_down_json)
+  edit file = if path.contains(".") { case } else { policy }
+  dotted = path.replace("[", ".").replace("]", "")
+  steps = dotted.split('.').list()
+  if value is some(text) {
+    expect file.put_at(steps, parsed(text))
+  } else {
+    expect file.remove_at(steps) is not none
+  }
+
+  write_file("policy", policy.json())
+  run_command("policy", input: case.json())
+}
+
+fn parsed(text: [u8]) -> json.Tree {
+  json.Tree.read_json(text.utf8_lossy()) else panic("that's JSON")
+}
+
+fn bad_field(path: Str, problem: Str) -> CommandResult {
+  file = if path.contains(".") { "case" } else { "policy" }
+  failure(2, "in the {file}: \"{path}\": {problem}")
+}
+
+// A default for any of these would settle a deal on a guess.
+test "a field that decides who gets what can't be left out" with scenarios {
+  path = each(
+    "max_days",
+    "free_distance",
+    "distance_rate",
+    "reasons",
+    "deal.sale.price",
+    "deal.sale.delivered_on",
+    "deal.sale.described_by",
+    "deal.trade_in.agreed_value",
+    "deal.trade_in.taken_by",
+    "deal.trade_in.is_resold",
+    "deal.extras[0].price",
+    "deal.extras[0].sold_by",
+    "deal.extras[0].cover",
+    "deal.extras[0].cover.term_days",
+    "deal.extras[1].cover.visits",
+    "deal.extras[1].cover.visits_used",
+    "deal.fees[0].amount",
+    "deal.fees[0].collected_by",
+    "deal.fees[0].status",
+    "deal.fees[0].status.recoverable",
+    "return.on",
+    "return.distance",
+    "return.reason",
+    "return.replacement.price",
+    "return.replacement.sold_by",
+  )
+  with_tool(() => {
+    expect run_with_field(path, none) == bad_field(path, "is needed")
+  })
+}
+
+test "no amount, rate or count can be negative" with scenarios {
+  path = each(
+    "max_days",
+    "max_distance",
+    "free_distance",
+    "distance_rate",
+    "deal.sale.price",
+    "deal.sale.commission",
+    "deal.trade_in.agreed_value",
+    "deal.extras[0].price",
+    "deal.extras[0].cover.claims_paid",
+    "deal.extras[1].cover.visits_used",
+    "deal.fees[0].amount",
+    "deal.fees[0].status.recoverable",
+    "return.distance",
+    "return.replacement.price",
+  )
+  with_tool(() => {
+    expect run_with_field(path, "-1") == bad_field(path, "can't be negative")
+  })
+}
+
+// Otherwise the guarantee would have no limit on distance.
+test "a misspelled field of the policy isn't ignored" with scenarios {
+  with_tool(() => {
+    write_file("policy", policy_json.utf8_lossy().replace("max_distance", "max_distnce"))
+    outcome = run_command("policy", input: plain_case)
+    expect outcome.exit_code == 2 and outcome.stdout == ""
+    expect outcome.stderr.contains("max_distnce isn't allowed here")
+  })
+}
+
+test "a share can be all of its whole" with scenarios {
+  with_tool(() => {
+    expect run_with_field("deal.sale.commission", "9000").exit_code == 0
+    expect run_with_field("deal.extras[1].cover.visits_used", "3").exit_code == 0
+    expect run_with_field("deal.fees[0].status.recoverable", "250").exit_code == 0
+  })
+}

@@ -13,6 +13,7 @@
 4. Every cent that I put in is handed back, paid out or spent. I never get more than I put in, and I'm never charged more for a part than it cost.
 5. Taking a replacement car neither costs me any of my balance nor adds to it.
 6. A return within the guarantee is settled, and one outside it is refused.
+7. The seller gets the car back. The seller and the marketplace each end up where they were before the sale, except that whoever misdescribed the car bears what's spent.
 
 ## Other rules
 - The day of delivery is day 0. The guarantee's last day and last unit of distance are inside it.

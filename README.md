@@ -23,7 +23,7 @@ The first run prints [this statement](examples/changed-mind.txt), which ends:
     The seller pays the buyer 19,700.00
     The marketplace pays the buyer 2,023.50
 
-The JSON's fields are those of the types in [src/policy.stet](src/policy.stet) and [src/deal.stet](src/deal.stet). The exit code is 1 if the return is refused, 2 for bad input and 3 if output was lost.
+The JSON's fields are those of the types in [src/policy.stet](src/policy.stet) and [src/deal.stet](src/deal.stet). The exit code is 1 if the return is refused, 2 for bad input and 3 if the settlement couldn't all be written.
 
 ## The library
 
@@ -58,18 +58,37 @@ fn main() {
 
 ## What's proved
 
-These hold for every call of `settle`:
-- The buyer gets the trade-in or its full agreed value, never both and never neither. One that was resold is never handed back.
-- The buyer of a misdescribed car leaves with exactly what they put in, counting payments, a trade-in that's handed back and any replacement car. Any other buyer leaves with that less what's listed as spent.
-- No buyer leaves with more than they put in, or loses more than that, and no part is charged for more than its listed value.
-- Each party's payments come to exactly its listed debts, and the three balances add up to zero.
-- The buyer's whole balance goes toward a replacement, up to its price, before any top-up is asked for.
+These hold for every call of `settle`. The claims are at the top of that function, and most of their terms are in [src/rules.stet](src/rules.stet).
+
+**Which returns are settled**
 - A return is refused if it's outside the guarantee or the policy doesn't list its reason. Any other is settled, as long as its amounts total under 46 quadrillion. Beyond that it may be refused as too large.
+- A refusal for the reason, the date or the distance is true, and so are the figures in it.
 - It never crashes on an overflow or any other panic.
 
-## What's only tested
-- How much of each part is spent, and when a trade-in that wasn't resold is kept toward a replacement.
-- Whether the seller or the marketplace owes each debt. A model that follows the money checks this, and the line above, on 5,000 random deals.
-- Reading JSON, the printed statement and the exit codes.
+**What becomes of each part**
+- Each part of the deal is listed once, with the deal's own value and holder, and nothing else is listed. The car goes back to the seller, whoever described it.
+- The buyer gets the trade-in or its full agreed value, never both and never neither. It's handed back exactly when it wasn't resold and its holder isn't selling the replacement.
+- What's spent of each part is what the table above says, rounded down to the cent, and never more than the part cost.
 
-Input is checked at run time, as it's read: amounts aren't negative, dates exist, and no share is larger than its whole.
+**Who ends up with what**
+- The buyer of a misdescribed car leaves with exactly what they put in, counting payments, a trade-in that's handed back and any replacement car. Any other buyer leaves with that less what's spent. No buyer leaves with more than they put in, or loses more than that.
+- The seller and the marketplace each end up where they were before the sale, except that whoever misdescribed the car is down by all that's spent. The settlement names the party that bears it.
+- Each debt is listed with its true cause, parties and amount. Each party's payments come to exactly its debts, and the three balances add up to zero.
+- There are at most two payments, each from a party that owes overall to one that's owed.
+- The buyer's whole balance goes toward a replacement, up to its price, before any top-up is asked for.
+
+## Where the proofs stop
+- They start at the values that `settle` is given, and end at the one that it returns. They can't tell whether the facts are true, or whether a deal was already settled by an earlier call.
+- "Where they were" goes by the deal's figures. The returned car counts at its price less the distance charge, a trade-in at its agreed value even if it was resold for something else, and a fee's recoverable part as already recovered.
+- The claims count days with the same standard function as the code. Tests try the guarantee's last day across a leap day.
+
+## What's only tested
+- Reading JSON: which fields are required, and that misspelled fields and impossible values are refused.
+- The printed statement. The three in examples/ are compared whole, and 1,000 random ones are checked against their settlements, word by word.
+- The `--json` answer. Two are compared whole, and [one of them](examples/traded-down.settled.json) has every field.
+- The wording of refusals, and the exit codes 0 to 3. Lost output is tried with a closed pipe and, where the system has /dev/full, a full disk.
+
+A model that follows the money also checks 5,000 random deals, independently of the claims.
+
+## What's checked at run time
+Amounts aren't negative, dates exist, and no share is larger than its whole. The command checks that as it reads its input, and exits with 2. A Stet caller that builds such a value panics there, before `settle` is called.

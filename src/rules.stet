@@ -1,5 +1,5 @@
-// What a settlement has to say, in the terms that the claims on `settle` use. These functions work
-// from the caller's facts, and call none of the code that they judge, so one slip can't change
+// What a settlement has to say, in the terms that the claims on `settle` use. These functions
+// repeat some of the code's arithmetic on purpose. If they called that code, one slip would change
 // both.
 import ./deal { Deal, Extra, Fee, Party, Replacement, Sale, TradeIn, Trader }
 import ./ledger { Cause, Debt, Transfer }

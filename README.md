@@ -27,13 +27,11 @@ The JSON's fields are those of the types in [src/policy.stet](src/policy.stet) a
 
 ## The library
 
-Call `settle`, which returns a `Settlement` or fails with a `Refusal`. From a file in src/:
+Add this folder to your project with `stet add DIR cars/unwind`. Then call `settle`, which returns a `Settlement` or fails with a `Refusal`:
 
 ```stet
 import time
-import ./deal { Deal, Return, Sale, TradeIn }
-import ./policy { Policy }
-import ./settlement { settle }
+import cars/unwind { Deal, Policy, Return, Sale, TradeIn, settle }
 
 fn main() {
   policy = Policy {

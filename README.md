@@ -14,9 +14,9 @@ The buyer bears what's spent, unless the policy blames the return on a misdescri
 
 ## The command
 
-    stet build
-    tmp/main examples/policy.json examples/changed-mind.json
-    tmp/main --json examples/policy.json < examples/exchange.json
+    stet build src/unwind/main.stet -o tmp/unwind
+    tmp/unwind examples/policy.json examples/changed-mind.json
+    tmp/unwind --json examples/policy.json < examples/exchange.json
 
 The first run prints [this statement](examples/changed-mind.txt), which ends:
 
@@ -56,7 +56,7 @@ fn main() {
 
 ## What's proved
 
-These hold for every call of `settle`. The claims are at the top of that function, and most of their terms are in [src/rules.stet](src/rules.stet).
+These hold for every call of `settle`. The claims are at the top of that function, in [unwind.stet](unwind.stet), and most of their terms are in [src/rules.stet](src/rules.stet).
 
 **Which returns are settled**
 - A return is refused if it's outside the guarantee or the policy doesn't list its reason. Any other is settled, as long as its amounts total under 46 quadrillion. Beyond that it may be refused as too large.

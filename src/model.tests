@@ -5,7 +5,7 @@ import random
 import ./deal { Deal, Extra, Party, Return }
 import ./policy { Policy }
 import ./samples { draw_deal, draw_policy, draw_return }
-import ./settlement { settle }
+import ../unwind { settle }
 
 fn cents_used(extra: Extra, request: Return) -> Int {
   price = extra.price.units

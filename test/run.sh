@@ -1,6 +1,12 @@
 #!/bin/sh
-# Runs the built program, $PROGRAM, in an empty folder.
+# Builds the command, and runs it in an empty folder.
 set -eu
+
+scratch=$(mktemp -d)
+trap 'rm -rf "$scratch"' EXIT
+PROGRAM=$scratch/unwind
+stet build src/unwind/main.stet -o "$PROGRAM"
+cd "$scratch"
 
 cat > policy.json <<'END'
 {"max_days": 30, "free_distance": 0, "distance_rate": 0.5, "reasons": {"changed_mind": "no_fault"}}

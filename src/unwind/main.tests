@@ -1,14 +1,14 @@
 // These tests run the real main on a simulated machine.
 import server/scenarios { CommandResult, run_command, start_command, write_file }
 
-const policy_json: [u8] = embed "../examples/policy.json"
-const changed_mind_json: [u8] = embed "../examples/changed-mind.json"
-const changed_mind_statement: [u8] = embed "../examples/changed-mind.txt"
-const exchange_json: [u8] = embed "../examples/exchange.json"
-const exchange_statement: [u8] = embed "../examples/exchange.txt"
-const traded_down_json: [u8] = embed "../examples/traded-down.json"
-const traded_down_statement: [u8] = embed "../examples/traded-down.txt"
-const traded_down_settlement: [u8] = embed "../examples/traded-down.settled.json"
+const policy_json: [u8] = embed "../../examples/policy.json"
+const changed_mind_json: [u8] = embed "../../examples/changed-mind.json"
+const changed_mind_statement: [u8] = embed "../../examples/changed-mind.txt"
+const exchange_json: [u8] = embed "../../examples/exchange.json"
+const exchange_statement: [u8] = embed "../../examples/exchange.txt"
+const traded_down_json: [u8] = embed "../../examples/traded-down.json"
+const traded_down_statement: [u8] = embed "../../examples/traded-down.txt"
+const traded_down_settlement: [u8] = embed "../../examples/traded-down.settled.json"
 
 const plain_case =
   `{"deal":{"sale":{"price":9000,"delivered_on":"2027-01-04","described_by":"seller"}},`

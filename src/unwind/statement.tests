@@ -1,7 +1,7 @@
 // Reads statements back, and checks each word and figure against the settlement.
 import random
-import ./samples { draw_deal, draw_policy, draw_return }
-import ./settlement { settle }
+import unwind { settle }
+import ../samples { draw_deal, draw_policy, draw_return }
 
 test figure {
   0            => "0.00"

@@ -5,9 +5,7 @@ import cli
 import io
 import json { Json }
 import system
-import ./deal { Deal, Return }
-import ./policy { Policy }
-import ./settlement { settle }
+import unwind { Deal, Policy, Return, settle }
 import ./statement { statement }
 
 // Settles the return of a used car among its buyer, its seller and the marketplace.

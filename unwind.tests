@@ -1,6 +1,3 @@
-import ./deal { Extra, Fee, FeeStatus, PassedOn, Warranty }
-import ./money { Amount, Money }
-
 fn sample_policy() -> Policy {
   Policy {
     max_days: 30,

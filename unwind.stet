@@ -1,16 +1,50 @@
 // The library's entry point: `settle` turns a returned deal into payments.
+pub module
 must not panic
 
 import json { Json }
 import time
-import ./deal { Count, Deal, Party, Replacement, Return, Sale, TradeIn, Trader, Usage }
-import ./ledger { Balances, Debt, Ledger, TooLarge, Transfer }
-import ./money { Amount, Money }
-import ./parts {
-  Part, paid_out_by, returns_once, split, total_handed_back, total_paid_out, total_spent,
+import ./src/deal as deals { Usage }
+import ./src/ledger as ledgers { Ledger, TooLarge }
+import ./src/money
+import ./src/parts as deal_parts {
+  paid_out_by, returns_once, split, total_handed_back, total_paid_out, total_spent,
 }
-import ./policy { Policy }
-import ./rules { credits, debts_for_parts, debts_of, handed_over, lists_deal, lists_spent, takings }
+import ./src/policy as policies
+import ./src/rules {
+  credits, debts_for_parts, debts_of, handed_over, lists_deal, lists_spent, takings,
+}
+
+// The types that callers build.
+pub type Money = money.Money
+pub type Amount = money.Amount
+pub type Policy = policies.Policy
+pub type Blame = policies.Blame
+pub type Rate = policies.Rate
+pub type Deal = deals.Deal
+pub type Sale = deals.Sale
+pub type TradeIn = deals.TradeIn
+pub type Extra = deals.Extra
+pub type Cover = deals.Cover
+pub type Warranty = deals.Warranty
+pub type ServicePlan = deals.ServicePlan
+pub type Fee = deals.Fee
+pub type FeeStatus = deals.FeeStatus
+pub type PassedOn = deals.PassedOn
+pub type Return = deals.Return
+pub type Replacement = deals.Replacement
+pub type Trader = deals.Trader
+pub type Count = deals.Count
+pub type Term = deals.Term
+
+// The types that they find in a settlement.
+pub type Party = deals.Party
+pub type Item = deals.Item
+pub type Part = deal_parts.Part
+pub type Debt = ledgers.Debt
+pub type Cause = ledgers.Cause
+pub type Balances = ledgers.Balances
+pub type Transfer = ledgers.Transfer
 
 // How a replacement car is paid for. The settlement's payments already include this.
 pub data Carry {
@@ -64,7 +98,8 @@ spec fn Settlement.buyer_gets(self, deal: Deal, request: Return) -> Int {
 }
 
 // Reverses a deal, or says why the policy doesn't allow it.
-pub fn settle(policy: Policy, deal: Deal, request: Return) -> Settlement uses nothing {
+pub fn settle(policy: Policy, deal: Deal, request: Return) -> Settlement fails Refusal
+    uses nothing {
   spec is_covered =
     policy.reasons.has(request.reason) and is_within_guarantee(policy, deal.sale, request)
   spec is_misdescribed = policy.reasons.get(request.reason) == :misdescribed

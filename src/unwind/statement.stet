@@ -1,10 +1,6 @@
 // Writes a settlement out for people to read.
 import unicode
-import ./deal { Item }
-import ./ledger { Cause, Debt, Transfer }
-import ./money { Money }
-import ./parts { Part }
-import ./settlement { Carry, Settlement }
+import unwind { Carry, Cause, Debt, Item, Money, Part, Settlement, Transfer }
 
 pub fn statement(settlement: Settlement) -> Text {
   var sections: List<Text> = [parts_table(settlement.parts), blame_line(settlement)]

@@ -254,3 +254,12 @@ test "a share can be all of its whole" with scenarios {
     expect run_with_field("deal.fees[0].status.recoverable", "250").exit_code == 0
   })
 }
+
+test "one long name doesn't multiply the size of the statement" with scenarios {
+  with_tool(() => {
+    input = traded_down_json.utf8_lossy().replace("Title", "x".repeat(10_000))
+
+    // The name is on two lines: its part's and its debt's.
+    expect run_command("policy", input: input).stdout.size <= traded_down_statement.size + 20_000
+  })
+}

@@ -1,6 +1,6 @@
 // Reads statements back, and checks each word and figure against the settlement.
 import random
-import unwind { settle }
+import unwind { Cover, Extra, Fee, ServicePlan, settle }
 import ../samples { draw_deal, draw_policy, draw_return }
 
 test figure {
@@ -75,5 +75,32 @@ test "a statement says all that its settlement does, and nothing else" {
   for _ in 0..1000 {
     settlement = settle(draw_policy(edit rng), draw_deal(edit rng), draw_return(edit rng))
     expect plain_lines(statement(settlement)) == expected_lines(settlement)
+  }
+}
+
+// The lines of a random statement in which an extra and a fee have this name.
+fn lines_with_name(seed: u8, name: Str) -> List<Text> {
+  var rng = random.new(seed)
+  var deal = draw_deal(edit rng)
+  cover = Cover.service(ServicePlan { visits: 2, visits_used: 1 })
+  deal.extras.push(Extra { name, price: 50, sold_by: :seller, cover })
+  deal.fees.push(Fee { name, amount: 50, collected_by: :seller, status: :held })
+  statement(settle(draw_policy(edit rng), deal, draw_return(edit rng))).lines().map(line => line)
+}
+
+// A control character has no width of its own, but is printed as a mark that has one.
+test "a long name is printed whole, and changes only its own lines" (seed: u8, ending: Text) {
+  name = "#" + each("x", "車", "\t", " ").repeat(each(200, 1000)) + ending + "#"
+  printed_name = unicode.format_table([[name]], []).trim_suffix("\n")
+  usual_lines = lines_with_name(seed, "#")
+  lines = lines_with_name(seed, name)
+
+  expect lines.size == usual_lines.size
+  for at, usual in usual_lines {
+    if usual.starts_with("#") {
+      expect plain_lines(lines[at]) == plain_lines(usual.replace("#", printed_name))
+    } else {
+      expect lines[at] == usual
+    }
   }
 }

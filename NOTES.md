@@ -22,3 +22,4 @@
 - The marketplace gives up its commission on every return, whoever is to blame.
 - The deal is taken to have been paid in full, with whoever took the trade-in paying its agreed value toward the buyer's bill. Repaying a loan is up to the buyer.
 - A gain or a loss on reselling the trade-in stays with whoever resold it.
+- The statement prints every name whole. A line whose label is over 80 characters isn't lined up with the others.

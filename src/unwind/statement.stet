@@ -30,6 +30,28 @@ fn cause_label(cause: Cause) -> Text {
   }
 }
 
+// In characters. Every row is padded to the longest label that's lined up.
+const max_aligned_label = 80
+
+fn has_long_label(row: [Text]) -> Bool { row[0].char_count() > max_aligned_label }
+
+// Lines up the rows, except that one with a long label is laid out by itself.
+fn labeled_table(rows: [List<Text>], alignments: [unicode.Align]) -> Text {
+  aligned = unicode.format_table(rows.filter(row => not has_long_label(row)), alignments)
+  aligned_lines = aligned.lines()
+  var text = "", next = 0
+  for row in rows {
+    if has_long_label(row) {
+      text.add(unicode.format_table([row], alignments))
+    } else {
+      text.add("{aligned_lines[next]}\n")
+      next += 1
+    }
+  }
+
+  text
+}
+
 fn parts_table(parts: [Part]) -> Text {
   var rows: List<List<Text>> = [["Part", "Value", "Paid out", "Spent", "Handed back to"]]
   for part in parts {
@@ -43,7 +65,7 @@ fn parts_table(parts: [Part]) -> Text {
     rows.push(row)
   }
 
-  unicode.format_table(rows, [:left, :right, :right, :right])
+  labeled_table(rows, [:left, :right, :right, :right])
 }
 
 fn blame_line(settlement: Settlement) -> Text {
@@ -58,7 +80,7 @@ fn debts_table(debts: [Debt]) -> Text {
     rows.push([cause_label(debt.cause), from.name, to.name, figure(amount)])
   }
 
-  unicode.format_table(rows, [:left, :left, :left, :right])
+  labeled_table(rows, [:left, :left, :left, :right])
 }
 
 fn carry_table(carry: Carry) -> Text {

@@ -83,7 +83,10 @@ fn lines_with_name(seed: u8, name: Str) -> List<Text> {
   var rng = random.new(seed)
   var deal = draw_deal(edit rng)
   cover = Cover.service(ServicePlan { visits: 2, visits_used: 1 })
-  deal.extras.push(Extra { name, price: 50, sold_by: :seller, cover })
+  extra = Extra { name, price: 50, sold_by: :seller, cover }
+
+  // The extra's twin sets the columns' widths, so that a name of one character never does.
+  deal.extras += [extra, Extra { ..extra, name: "Twin" }]
   deal.fees.push(Fee { name, amount: 50, collected_by: :seller, status: :held })
   statement(settle(draw_policy(edit rng), deal, draw_return(edit rng))).lines().map(line => line)
 }
@@ -103,4 +106,10 @@ test "a long name is printed whole, and changes only its own lines" (seed: u8, e
       expect lines[at] == usual
     }
   }
+}
+
+test "a label of up to 80 characters is lined up with the rest" {
+  longest = "é".repeat(80)
+  rows: List<List<Text>> = [["a", "1"], ["{longest}é", "2"], [longest, "3"]]
+  expect labeled_table(rows, []) == "a{" ".repeat(79)}  1\n{longest}é  2\n{longest}  3\n"
 }

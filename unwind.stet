@@ -135,6 +135,14 @@ pub fn settle(policy: Policy, deal: Deal, request: Return) -> Settlement fails R
     result.balances.buyer + result.balances.seller + result.balances.marketplace == 0
   }
 
+  // Callers read these fields, so this claim doesn't go through `of`, which the code uses too.
+  claim if succeeds {
+    result.balances.buyer.units == result.payments.sum(payment => payment.gain(:buyer))
+      and result.balances.seller.units == result.payments.sum(payment => payment.gain(:seller))
+      and result.balances.marketplace.units
+        == result.payments.sum(payment => payment.gain(:marketplace))
+  }
+
   // Money only moves from a party that owes overall to one that's owed.
   claim if succeeds {
     result.payments.size <= 2 and every payment in result.payments {

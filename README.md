@@ -65,12 +65,12 @@ These hold for every call of `settle`. The claims are at the top of that functio
 
 **What becomes of each part**
 - Each part of the deal is listed once, with the deal's own value and holder, and nothing else is listed. The car goes back to the seller, whoever described it.
-- The buyer gets the trade-in or its full agreed value, never both and never neither. It's handed back exactly when it wasn't resold and its holder isn't selling the replacement.
+- The buyer gets the trade-in or its full agreed value, never both and never neither. It's handed back exactly when it wasn't resold and its holder isn't selling the replacement. A marketplace that only collects for the replacement's seller counts as selling it.
 - What's spent of each part is what the table above says, rounded down to the cent, and never more than the part cost.
 
 **Who ends up with what**
 - The buyer of a misdescribed car leaves with exactly what they put in, counting payments, a trade-in that's handed back and any replacement car. Any other buyer leaves with that less what's spent. No buyer leaves with more than they put in, or loses more than that.
-- The seller and the marketplace each end up where they were before the sale, except that whoever misdescribed the car is down by all that's spent. The settlement names the party that bears it.
+- The seller and the marketplace each end up where they were before the sale, except that whoever misdescribed the car is down by all that's spent. The settlement names the party that bears it. This counts a warranty's use only up to its price: whoever sold it isn't repaid for claims beyond that.
 - Each debt is listed with its true cause, parties and amount. Each party's payments come to exactly its debts, and the three balances add up to zero.
 - There are at most two payments, each from a party that owes overall to one that's owed.
 - The buyer's whole balance goes toward a replacement, up to its price, before any top-up is asked for.
@@ -82,8 +82,9 @@ These hold for every call of `settle`. The claims are at the top of that functio
 
 ## What's only tested
 - Reading JSON: which fields are required, and that misspelled fields and impossible values are refused.
-- The printed statement. The three in examples/ are compared whole, and 1,000 random ones are checked against their settlements, word by word.
+- The printed statement. The three in examples/ are compared whole, and 1,000 random ones are checked against their settlements, word by word. A long name is printed whole, and leaves the other lines alone.
 - The `--json` answer. Two are compared whole, and [one of them](examples/traded-down.settled.json) has every field.
+- That another project can add the library. A script builds the example above in one.
 - The wording of refusals, and the exit codes 0 to 3. Lost output is tried with a closed pipe and, where the system has /dev/full, a full disk.
 
 A model that follows the money also checks 5,000 random deals, independently of the claims.

@@ -133,6 +133,20 @@ test "an extra's unused share comes from whoever sold it, and a waiver from whoe
     == [refund(:seller, 20_100), refund(:marketplace, 900)]
 }
 
+// NOTES.md asks the owner about this. The marketplace took 1,000 and paid 4,000 for a repair.
+test "claims beyond a warranty's price stay with whoever sold it, even if the other is to blame" {
+  var deal = plain_deal()
+  deal.extras.push(Extra {
+    name: "Warranty",
+    price: 1000,
+    sold_by: :marketplace,
+    cover: :warranty(Warranty { term_days: 100, claims_paid: 4000 }),
+  })
+
+  expect settled(deal).payments == [refund(:seller, 20_000)]
+  expect settled(deal, "hidden_damage").payments == [refund(:seller, 21_000)]
+}
+
 fn deal_with_fee(status: FeeStatus) -> Deal {
   fee = Fee { name: "Registration", amount: 300, collected_by: :marketplace, status }
   Deal { ..plain_deal(), fees: [fee] }

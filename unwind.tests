@@ -133,18 +133,31 @@ test "an extra's unused share comes from whoever sold it, and a waiver from whoe
     == [refund(:seller, 20_100), refund(:marketplace, 900)]
 }
 
-// NOTES.md asks the owner about this. The marketplace took 1,000 and paid 4,000 for a repair.
-test "claims beyond a warranty's price stay with whoever sold it, even if the other is to blame" {
-  var deal = plain_deal()
-  deal.extras.push(Extra {
-    name: "Warranty",
-    price: 1000,
-    sold_by: :marketplace,
-    cover: :warranty(Warranty { term_days: 100, claims_paid: 4000 }),
-  })
+fn warranty(
+  name: Str = "Warranty",
+  price: Amount = 1000,
+  claims_paid: Amount = 4000,
+  sold_by: Trader = :marketplace,
+) -> Extra {
+  Extra { name, price, sold_by, cover: :warranty(Warranty { term_days: 730, claims_paid }) }
+}
 
-  expect settled(deal).payments == [refund(:seller, 20_000)]
-  expect settled(deal, "hidden_damage").payments == [refund(:seller, 21_000)]
+fn deal_with_extras(extras: [Extra]) -> Deal { Deal { ..plain_deal(), extras } }
+
+fn misdescribed(deal: Deal) -> Settlement { settled(deal, "hidden_damage", distance: 200) }
+
+fn seller_to_marketplace(amount: Amount) -> Transfer {
+  Transfer { from: :seller, to: :marketplace, amount }
+}
+
+test "claims beyond a warranty's price stay with whoever sold it, if nobody is to blame" {
+  expect settled(deal_with_extras([warranty()]), distance: 200).payments
+    == [refund(:seller, 20_000)]
+}
+
+test "whoever misdescribed the car repays the claims beyond a warranty's price" {
+  expect misdescribed(deal_with_extras([warranty()])).payments
+    == [refund(:seller, 21_000), seller_to_marketplace(3000)]
 }
 
 fn deal_with_fee(status: FeeStatus) -> Deal {

@@ -13,6 +13,7 @@ import ./src/parts as deal_parts {
 import ./src/policy as policies
 import ./src/rules {
   credits, debts_for_parts, debts_of, handed_over, lists_deal, lists_spent, takings,
+  uncovered_claims,
 }
 
 // The types that callers build.
@@ -177,19 +178,31 @@ pub fn settle(policy: Policy, deal: Deal, request: Return) -> Settlement fails R
   // The buyer of a misdescribed car loses nothing.
   claim if succeeds and is_misdescribed { result.buyer_gets(deal, request) == deal.cost() }
 
-  // The seller and the marketplace each end up where they were before the sale, except that
-  // whoever misdescribed the car is down by all that's spent.
+  // The settlement names the party that bears what's spent.
   claim if succeeds {
     result.spent_borne_by == if is_misdescribed { deal.sale.described_by.party } else { :buyer }
   }
 
+  // Counting every claim that it paid, a trader ends up where it was before the sale if the other
+  // misdescribed the car, since that one bears every loss. If nobody did, each is down by just what
+  // its own warranties' prices didn't cover.
   claim if succeeds {
     every trader: Trader {
-      is_to_blame = is_misdescribed and trader == deal.sale.described_by
+      loss = if not is_misdescribed {
+        uncovered_claims(trader, deal.extras)
+      } else if trader == deal.sale.described_by {
+        total_spent(result.parts)
+          + uncovered_claims(:seller, deal.extras)
+          + uncovered_claims(:marketplace, deal.extras)
+      } else {
+        0
+      }
+
       takings(trader, policy, deal, days, request.distance)
+          - uncovered_claims(trader, deal.extras)
           + result.payments.sum(payment => payment.gain(trader.party))
           - handed_over(trader, deal, request.replacement)
-        == if is_to_blame { -total_spent(result.parts) } else { 0 }
+        == -loss
     }
   }
 

@@ -1,6 +1,6 @@
 // Checks settlements against a model that follows the money. It plays the sale forward, and
 // then makes the settlement's payments. Everyone should be back where they began, except
-// that one party bears what was used up. The model calls none of the library's helpers.
+// for whoever bears what was used up. The model calls none of the library's helpers.
 import random
 import ./deal { Deal, Extra, Party, Return }
 import ./policy { Policy }
@@ -17,6 +17,12 @@ fn cents_used(extra: Extra, request: Return) -> Int {
       min(max(by_time, by_distance) + warranty.claims_paid.units, price)
     }
   }
+}
+
+// What an extra cost whoever sold it: its use, or all the claims that were paid if that's more.
+fn cents_lost(extra: Extra, request: Return) -> Int {
+  claims = if extra.cover is :warranty(warranty) { warranty.claims_paid.units } else { 0 }
+  max(cents_used(extra, request), claims)
 }
 
 // How many cents each party is up, in money and goods, by its name. "gone" has what was used up.
@@ -38,7 +44,7 @@ fn worth_before_settling(policy: Policy, deal: Deal, request: Return) -> Worth {
   worth.move("seller", "gone", min(wear, deal.sale.price.units))
   for extra in deal.extras {
     worth.move("buyer", extra.sold_by.name, extra.price.units)
-    worth.move(extra.sold_by.name, "gone", cents_used(extra, request))
+    worth.move(extra.sold_by.name, "gone", cents_lost(extra, request))
   }
 
   for fee in deal.fees {
@@ -72,6 +78,14 @@ test "a settlement puts everyone back where they began, apart from what's spent"
       expect (settlement.parts[1].handed_back_to is none) == is_kept
       if not is_kept {
         worth.move(trade_in.taken_by.name, "buyer", trade_in.agreed_value.units)
+      }
+    }
+
+    // With nobody to blame, the buyer pays only for use, and the rest is the risk of selling it.
+    if request.reason == "whim" {
+      for extra in deal.extras {
+        risk = cents_lost(extra, request) - cents_used(extra, request)
+        worth.move("gone", extra.sold_by.name, risk)
       }
     }
 

@@ -126,6 +126,18 @@ pub spec fn from_fees(trader: Trader, fees: [Fee]) -> Int {
   fees.sum(fee => if fee.collected_by == trader { fee.amount.units - fee_spent(fee) } else { 0 })
 }
 
+// The cents that a trader paid under its warranties beyond their prices, which `takings` leaves
+// out. One warranty's unused price doesn't cover another's claims.
+pub spec fn uncovered_claims(trader: Trader, extras: [Extra]) -> Int {
+  extras.sum(extra => if extra.sold_by == trader { beyond_price(extra) } else { 0 })
+}
+
+spec fn beyond_price(extra: Extra) -> Int { max(claims_paid(extra) - extra.price.units, 0) }
+
+spec fn claims_paid(extra: Extra) -> Int {
+  if extra.cover is :warranty(warranty) { warranty.claims_paid.units } else { 0 }
+}
+
 // The cents' worth of cars that a trader hands the buyer: the trade-in, a replacement or both.
 pub spec fn handed_over(trader: Trader, deal: Deal, replacement: Replacement?) -> Int {
   returns_trade_in = deal.trade_in is some(trade_in)

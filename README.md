@@ -12,6 +12,8 @@ A Stet library that reverses a used car sale, and a command that drives it. Give
 
 The buyer bears what's spent, unless the policy blames the return on a misdescribed car. Then whoever described the car does. A fee's collector reclaims the recoverable part from the registry, outside the settlement.
 
+If one of the seller and the marketplace misdescribed the car and the other sold a warranty, the first also repays the second for the claims paid beyond that warranty's price. The statement calls that debt "NAME, claims repaid", and its cause in the JSON is `{"claims_repaid": {"extra": "NAME"}}`.
+
 ## The command
 
     stet build src/unwind/main.stet -o tmp/unwind
@@ -59,7 +61,7 @@ fn main() {
 These hold for every call of `settle`. The claims are at the top of that function, in [unwind.stet](unwind.stet), and most of their terms are in [src/rules.stet](src/rules.stet).
 
 **Which returns are settled**
-- A return is refused if it's outside the guarantee or the policy doesn't list its reason. Any other is settled, as long as its amounts total under 46 quadrillion. Beyond that it may be refused as too large.
+- A return is refused if it's outside the guarantee or the policy doesn't list its reason. Any other is settled, as long as its amounts, with any claims that are repaid, total under 46 quadrillion. Beyond that it may be refused as too large.
 - A refusal for the reason, the date or the distance is true, and so are the figures in it.
 - It never crashes on an overflow or any other panic.
 
@@ -70,7 +72,8 @@ These hold for every call of `settle`. The claims are at the top of that functio
 
 **Who ends up with what**
 - The buyer of a misdescribed car leaves with exactly what they put in, counting payments, a trade-in that's handed back and any replacement car. Any other buyer leaves with that less what's spent. No buyer leaves with more than they put in, or loses more than that.
-- The seller and the marketplace each end up where they were before the sale, except that whoever misdescribed the car is down by all that's spent. The settlement names the party that bears it. This counts a warranty's use only up to its price: whoever sold it isn't repaid for claims beyond that.
+- The seller and the marketplace each end up where they were before the sale, counting every warranty claim that they paid, with two exceptions. Whoever misdescribed the car is down by all that's spent, and by all claims beyond a warranty's price. If nobody is to blame, such claims stay with whoever sold the warranty.
+- The settlement names the party that bears what's spent.
 - Each debt is listed with its true cause, parties and amount. Each party's payments come to exactly its debts, and the three balances add up to zero.
 - There are at most two payments, each from a party that owes overall to one that's owed.
 - The buyer's whole balance goes toward a replacement, up to its price, before any top-up is asked for.
@@ -83,7 +86,7 @@ These hold for every call of `settle`. The claims are at the top of that functio
 ## What's only tested
 - Reading JSON: which fields are required, and that misspelled fields and impossible values are refused.
 - The printed statement. The three in examples/ are compared whole, and 1,000 random ones are checked against their settlements, word by word. A long name is printed whole, and leaves the other lines alone.
-- The `--json` answer. Two are compared whole, and [one of them](examples/traded-down.settled.json) has every field.
+- The `--json` answer. Two are compared whole, and [one of them](examples/traded-down.settled.json) has every field. The cause of a repayment of claims is checked in a third.
 - That another project can add the library. A script builds the example above in one.
 - The wording of refusals, and the exit codes 0 to 3. Lost output is tried with a closed pipe and, where the system has /dev/full, a full disk.
 

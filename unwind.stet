@@ -5,15 +5,16 @@ must not panic
 import json { Json }
 import time
 import ./src/deal as deals { Usage }
+import ./src/extras { excess_claims }
 import ./src/ledger as ledgers { Ledger, TooLarge }
 import ./src/money
 import ./src/parts as deal_parts {
-  paid_out_by, returns_once, split, total_handed_back, total_paid_out, total_spent,
+  extra_at, paid_out_by, returns_once, split, total_handed_back, total_paid_out, total_spent,
 }
 import ./src/policy as policies
 import ./src/rules {
-  credits, debts_for_parts, debts_of, handed_over, lists_deal, lists_spent, takings,
-  uncovered_claims,
+  credits, debts_for_parts, debts_of, first_extra, handed_over, lists_deal, lists_spent, takings,
+  total_repaid, uncovered_claims,
 }
 
 // The types that callers build.
@@ -104,12 +105,14 @@ pub fn settle(policy: Policy, deal: Deal, request: Return) -> Settlement fails R
   spec is_covered =
     policy.reasons.has(request.reason) and is_within_guarantee(policy, deal.sale, request)
   spec is_misdescribed = policy.reasons.get(request.reason) == :misdescribed
+  spec bearer = if is_misdescribed { deal.sale.described_by.party } else { Party.buyer }
   spec days = time.days_between(deal.sale.delivered_on, request.on)
 
   // Only the guarantee refuses a return, unless its amounts are near the most that Money holds.
   claim if succeeds { is_covered }
   claim if is_covered
       and 2 * (deal.cost() + deal.trade_in_value() + request.replacement_price())
+          + total_repaid(deal.extras, bearer)
         <= Int.max_value() {
     succeeds
   }
@@ -179,9 +182,7 @@ pub fn settle(policy: Policy, deal: Deal, request: Return) -> Settlement fails R
   claim if succeeds and is_misdescribed { result.buyer_gets(deal, request) == deal.cost() }
 
   // The settlement names the party that bears what's spent.
-  claim if succeeds {
-    result.spent_borne_by == if is_misdescribed { deal.sale.described_by.party } else { :buyer }
-  }
+  claim if succeeds { result.spent_borne_by == bearer }
 
   // Counting every claim that it paid, a trader ends up where it was before the sale if the other
   // misdescribed the car, since that one bears every loss. If nobody did, each is down by just what
@@ -258,8 +259,14 @@ spec fn owed_to_buyer(parts: [Part], spent_borne_by: Party) -> Int {
   total_paid_out(parts) + (if spent_borne_by == :buyer { 0 } else { total_spent(parts) })
 }
 
-spec fn owed_by(trader: Trader, parts: [Part], spent_borne_by: Party) -> Int {
-  paid_out_by(trader, parts) + (if spent_borne_by == trader.party { total_spent(parts) } else { 0 })
+spec fn owed_by(trader: Trader, parts: [Part], spent_borne_by: Party, repaid: Int) -> Int {
+  paid_out_by(trader, parts)
+    + (if spent_borne_by == trader.party { total_spent(parts) + repaid } else { -repaid })
+}
+
+// The extras among the first `count` parts.
+spec fn extras_before(deal: Deal, count: Int) -> [Extra] {
+  deal.extras[..min(max(count - first_extra(deal), 0), deal.extras.size)]
 }
 
 fn post_debts(
@@ -270,8 +277,10 @@ fn post_debts(
 ) -> Ledger {
   spec owed = owed_to_buyer(parts, spent_borne_by)
   spec owing = deal.trade_in_value() + (if replacement is some(car) { car.price.units } else { 0 })
+  spec repaid = total_repaid(deal.extras, spent_borne_by)
 
-  claim fails == (owed + owing + deal.sale.commission.units > Int.max_value())
+  proved require parts.size >= first_extra(deal) + deal.extras.size
+  claim fails == (owed + owing + repaid + deal.sale.commission.units > Int.max_value())
   claim if succeeds { result.balances.buyer.units == owed - owing }
   claim if succeeds {
     result.debts == debts_of(parts, spent_borne_by, deal, replacement)
@@ -280,22 +289,36 @@ fn post_debts(
   claim if succeeds {
     every trader: Trader {
       result.balances.of(trader.party).units
-        == credits(trader, deal, replacement) - owed_by(trader, parts, spent_borne_by)
+        == credits(trader, deal, replacement) - owed_by(trader, parts, spent_borne_by, repaid)
     }
   }
 
   var ledger = Ledger()
   for at, part in parts {
-    invariant ledger.turnover.units == owed_to_buyer(parts[..at], spent_borne_by)
-    invariant ledger.balances.buyer == ledger.turnover
-    invariant ledger.debts == debts_for_parts(parts[..at], spent_borne_by)
+    invariant ledger.balances.buyer.units == owed_to_buyer(parts[..at], spent_borne_by)
+    invariant ledger.turnover.units
+      == ledger.balances.buyer.units + total_repaid(extras_before(deal, at), spent_borne_by)
+    invariant ledger.debts == debts_for_parts(parts, at, spent_borne_by, deal)
     invariant every trader: Trader {
-      ledger.balances.of(trader.party).units == -owed_by(trader, parts[..at], spent_borne_by)
+      ledger.balances.of(trader.party).units == -owed_by(
+        trader,
+        parts[..at],
+        spent_borne_by,
+        total_repaid(extras_before(deal, at), spent_borne_by),
+      )
     }
 
     ledger.owe(part.holder.party, :buyer, part.paid_out, :paid_out(part.item))
     if spent_borne_by != :buyer {
       ledger.owe(spent_borne_by, :buyer, part.spent, :waived(part.item))
+      if extra_at(deal, at) is some(extra) and extra.sold_by.party != spent_borne_by {
+        ledger.owe(
+          spent_borne_by,
+          extra.sold_by.party,
+          excess_claims(extra),
+          :claims_repaid(:extra(extra.name)),
+        )
+      }
     }
   }
 

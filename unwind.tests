@@ -150,14 +150,115 @@ fn seller_to_marketplace(amount: Amount) -> Transfer {
   Transfer { from: :seller, to: :marketplace, amount }
 }
 
+fn to_buyer(cause: Cause, from: Party, amount: Amount) -> Debt {
+  Debt { cause, transfer: refund(from, amount) }
+}
+
+fn repaid_by_seller(amount: Amount) -> Debt {
+  Debt { cause: :claims_repaid(:extra("Warranty")), transfer: seller_to_marketplace(amount) }
+}
+
+fn repays_claims(settlement: Settlement) -> Bool {
+  settlement.debts.any(debt => debt.cause is :claims_repaid(_))
+}
+
 test "claims beyond a warranty's price stay with whoever sold it, if nobody is to blame" {
-  expect settled(deal_with_extras([warranty()]), distance: 200).payments
-    == [refund(:seller, 20_000)]
+  settlement = settled(deal_with_extras([warranty()]), distance: 200)
+  expect not repays_claims(settlement)
+  expect settlement.payments == [refund(:seller, 20_000)]
 }
 
 test "whoever misdescribed the car repays the claims beyond a warranty's price" {
-  expect misdescribed(deal_with_extras([warranty()])).payments
-    == [refund(:seller, 21_000), seller_to_marketplace(3000)]
+  settlement = misdescribed(deal_with_extras([warranty()]))
+  expect settlement.debts == [
+    to_buyer(:paid_out(:car), :seller, 20_000),
+    to_buyer(:waived(:extra("Warranty")), :seller, 1000),
+    repaid_by_seller(3000),
+  ]
+  expect settlement.payments == [refund(:seller, 21_000), seller_to_marketplace(3000)]
+}
+
+test "claims are repaid from the first cent beyond the price" {
+  covered = misdescribed(deal_with_extras([warranty(claims_paid: 1000)]))
+  expect not repays_claims(covered)
+  expect covered.payments == [refund(:seller, 21_000)]
+  expect misdescribed(deal_with_extras([warranty(claims_paid: 1000.01)])).payments
+    == [refund(:seller, 21_000), seller_to_marketplace(0.01)]
+}
+
+test "a marketplace that misdescribed the car repays the seller's claims" {
+  var deal = deal_with_extras([warranty(sold_by: :seller)])
+  deal.sale.described_by = :marketplace
+  deal.sale.commission = 600
+  settlement = misdescribed(deal)
+  repayment = Transfer { from: :marketplace, to: :seller, amount: 3000 }
+  expect settlement.debts.last_items(2) == [
+    Debt { cause: :claims_repaid(:extra("Warranty")), transfer: repayment },
+    Debt { cause: :commission, transfer: Transfer { ..repayment, amount: 600 } },
+  ]
+  expect settlement.payments == [refund(:seller, 16_400), refund(:marketplace, 4600)]
+}
+
+test "nobody repays claims to themselves" {
+  settlement = misdescribed(deal_with_extras([warranty(sold_by: :seller)]))
+  expect not repays_claims(settlement)
+  expect settlement.payments == [refund(:seller, 21_000)]
+}
+
+test "each warranty's claims are worked out alone" {
+  settlement = misdescribed(deal_with_extras([warranty(), warranty("Tires", 500, 100)]))
+  expect settlement.parts[2].paid_out == 393.16 and settlement.parts[2].spent == 106.84
+  expect settlement.debts[2..] == [
+    repaid_by_seller(3000),
+    to_buyer(:paid_out(:extra("Tires")), :marketplace, 393.16),
+    to_buyer(:waived(:extra("Tires")), :seller, 106.84),
+  ]
+  expect settlement.payments == [refund(:seller, 21_500), seller_to_marketplace(2606.84)]
+}
+
+test "a repayment follows its own warranty's debts, though other parts have the same name" {
+  var deal =
+    deal_with_extras([warranty(price: 500, sold_by: :seller), warranty(), warranty(price: 0)])
+  deal.trade_in = TradeIn { agreed_value: 0, taken_by: :seller, is_resold: each(true, false) }
+  deal.fees.push(Fee { name: "Warranty", amount: 30, collected_by: :marketplace, status: :held })
+  expect misdescribed(deal).debts[1..] == [
+    to_buyer(:waived(:extra("Warranty")), :seller, 500),
+    to_buyer(:waived(:extra("Warranty")), :seller, 1000),
+    repaid_by_seller(3000),
+    repaid_by_seller(4000),
+    to_buyer(:paid_out(:fee("Warranty")), :marketplace, 30),
+  ]
+}
+
+test "a repayment of claims doesn't change what's carried into a replacement" {
+  settlement = settle(sample_policy(), deal_with_extras([warranty()]), Return {
+    on: days_after_delivery(10),
+    distance: 200,
+    reason: "hidden_damage",
+    replacement: Replacement { price: 25_000, sold_by: :marketplace },
+  })
+
+  expect settlement.carry == Carry { price: 25_000, carried: 21_000, top_up: 4000 }
+  expect settlement.payments
+    == [Transfer { from: :buyer, to: :marketplace, amount: 4000 }, seller_to_marketplace(24_000)]
+}
+
+test "claims on a warranty that cost nothing are repaid in full" {
+  settlement = misdescribed(deal_with_extras([warranty(price: 0, claims_paid: 250)]))
+  expect settlement.debts == [to_buyer(:paid_out(:car), :seller, 20_000), repaid_by_seller(250)]
+  expect settlement.payments == [refund(:seller, 20_000), seller_to_marketplace(250)]
+}
+
+test "claims can be too large to add up, but only if they're repaid" {
+  most = Money.units(Int.max_value())
+  expect misdescribed(deal_with_extras([warranty(claims_paid: most - 20_000)])).payments
+    == [refund(:seller, 21_000), seller_to_marketplace(most - 21_000)]
+  expect misdescribed(deal_with_extras([warranty(claims_paid: most - 19_999.99)])) fails :too_large
+
+  expect settled(deal_with_extras([warranty(claims_paid: most)])).payments
+    == [refund(:seller, 20_000)]
+  expect misdescribed(deal_with_extras([warranty(claims_paid: most, sold_by: :seller)])).payments
+    == [refund(:seller, 21_000)]
 }
 
 fn deal_with_fee(status: FeeStatus) -> Deal {

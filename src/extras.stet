@@ -1,4 +1,4 @@
-// Works out how much of a warranty or a service plan has been used.
+// Works out how much of a warranty or a service plan has been used, and what it cost beyond that.
 import ./deal { Count, Extra, Term, Usage, Warranty }
 import ./money { Amount, Money }
 import ./rules { extra_spent }
@@ -28,5 +28,13 @@ pub fn used_value(extra: Extra, usage: Usage) -> Amount {
   match extra.cover {
     :warranty(warranty) => warranty_used(extra.price, warranty, usage)
     :service(plan) => used_share(extra.price, plan.visits_used, plan.visits)
+  }
+}
+
+// The claims that were paid under a warranty beyond its price.
+pub fn excess_claims(extra: Extra) -> Amount {
+  match extra.cover {
+    :warranty(warranty) => max(warranty.claims_paid - extra.price, 0)
+    :service(_) => 0
   }
 }

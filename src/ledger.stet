@@ -23,11 +23,12 @@ pub spec fn Transfer.gain(self, party: Party) -> Int {
 
 // Why something is owed.
 pub type Cause =
-  | paid_out(Item)   // a part goes back to the buyer as money
-  | waived(Item)     // whoever misdescribed the car makes good what was spent
-  | trade_in_credit  // the buyer gives up what the trade-in took off the bill
-  | commission       // the marketplace gives up what it earned on the sale
-  | replacement      // the buyer pays for another car
+  | paid_out(Item)       // a part goes back to the buyer as money
+  | waived(Item)         // whoever misdescribed the car makes good what was spent
+  | claims_repaid(Item)  // and repays what the other trader paid beyond a warranty's price
+  | trade_in_credit      // the buyer gives up what the trade-in took off the bill
+  | commission           // the marketplace gives up what it earned on the sale
+  | replacement          // the buyer pays for another car
 
 pub data Debt { cause: Cause, transfer: Transfer }
 

@@ -92,6 +92,12 @@ pub spec fn total_handed_back(parts: [Part], deal: Deal) -> Int {
   if parts.any(part => part.handed_back_to == :buyer) { deal.trade_in_value() } else { 0 }
 }
 
+// The extra that `split` lists at this position, if it lists one there. A part's name can't be used
+// to find it, since two extras may have the same one.
+pub fn extra_at(deal: Deal, at: Size) -> read Extra? {
+  deal.extras.get(at - if deal.trade_in is none { 1 } else { 2 })
+}
+
 // Lists the car, the trade-in, the extras and the fees, in that order.
 pub fn split(policy: Policy, deal: Deal, usage: Usage, replacement: Replacement?) -> List<Part> {
   claim lists_deal(result, deal, replacement)

@@ -3,7 +3,7 @@
 // both.
 import ./deal { Deal, Extra, Fee, Party, Replacement, Sale, TradeIn, Trader }
 import ./ledger { Cause, Debt, Transfer }
-import ./money { Amount }
+import ./money { Amount, Money }
 import ./parts { Part }
 import ./policy { Policy }
 
@@ -17,7 +17,7 @@ pub spec fn lists_deal(parts: [Part], deal: Deal, replacement: Replacement?) -> 
 }
 
 // The positions of those parts, which follow the car and any trade-in.
-spec fn first_extra(deal: Deal) -> Int {
+pub spec fn first_extra(deal: Deal) -> Int {
   if deal.trade_in is none { 1 } else { 2 }
 }
 
@@ -174,22 +174,62 @@ pub spec fn debts_of(
     []
   }
 
-  debts_for_parts(parts, spent_borne_by)
+  debts_for_parts(parts, parts.size, spent_borne_by, deal)
     + for_trade_in
     + debt(:commission, :marketplace, :seller, deal.sale.commission)
     + for_replacement
 }
 
-pub spec fn debts_for_parts(parts: [Part], spent_borne_by: Party) -> [Debt] {
-  parts.flat_map(part => {
-    waived = if spent_borne_by == :buyer {
-      []
-    } else {
-      debt(:waived(part.item), spent_borne_by, :buyer, part.spent)
-    }
+// The debts for the first `count` parts.
+pub spec fn debts_for_parts(
+  parts: [Part],
+  count: Int,
+  spent_borne_by: Party,
+  deal: Deal,
+) -> [Debt] {
+  if count <= 0 or count > parts.size { return [] }
+  part = parts[count - 1]
+  waived = if spent_borne_by == :buyer {
+    []
+  } else {
+    debt(:waived(part.item), spent_borne_by, :buyer, part.spent)
+  }
 
-    debt(:paid_out(part.item), part.holder.party, :buyer, part.paid_out) + waived
-  })
+  repaid = if deal.extras.get(count - 1 - first_extra(deal)) is some(extra) {
+    debt(
+      :claims_repaid(:extra(extra.name)),
+      spent_borne_by,
+      extra.sold_by.party,
+      Money.units(repayment(extra, spent_borne_by)),
+    )
+  } else {
+    []
+  }
+
+  debts_for_parts(parts, count - 1, spent_borne_by, deal)
+    + debt(:paid_out(part.item), part.holder.party, :buyer, part.paid_out)
+    + waived
+    + repaid
+}
+
+// The cents of claims that are repaid in all.
+pub spec fn total_repaid(extras: [Extra], spent_borne_by: Party) -> Int {
+  claim result == match spent_borne_by {
+    :buyer => 0
+    :seller => uncovered_claims(:marketplace, extras)
+    :marketplace => uncovered_claims(:seller, extras)
+  }
+
+  extras.sum(extra => repayment(extra, spent_borne_by))
+}
+
+// The cents of claims that are repaid to whoever sold an extra, if the other trader is to blame.
+spec fn repayment(extra: Extra, spent_borne_by: Party) -> Int {
+  if spent_borne_by == :buyer or spent_borne_by == extra.sold_by.party {
+    0
+  } else {
+    beyond_price(extra)
+  }
 }
 
 // A debt of nothing isn't listed.

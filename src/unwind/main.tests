@@ -99,11 +99,38 @@ test "each example prints the statement that's beside it" with scenarios {
   })
 }
 
-// Other programs read these names, and this example has every field and every cause of a debt.
+// Other programs read these names. This example has every field, and every cause of a debt but the
+// one in the next test.
 test "--json prints the whole settlement" with scenarios {
   with_tool(() => {
     expect run_command("--json policy", input: traded_down_json)
       == CommandResult { stdout: traded_down_settlement.utf8_lossy() }
+  })
+}
+
+test "repaid claims are named in the statement and in the JSON" with scenarios {
+  input = `{"deal":{"sale":{"price":20000,"delivered_on":"2027-01-04","described_by":"seller"},`
+    + `"extras":[{"name":"Warranty","price":1000,"sold_by":"marketplace",`
+    + `"cover":{"type":"warranty","term_days":730,"claims_paid":4000}}]},`
+    + `"return":{"on":"2027-01-14","distance":200,"reason":"hidden_damage"}}`
+  with_tool(() => {
+    expect run_command("policy", input: input).stdout.lines().last_items(7) == [
+      "Owed for                 By      To              Amount",
+      "Car, paid out            seller  buyer        20,000.00",
+      "Warranty, charge waived  seller  buyer         1,000.00",
+      "Warranty, claims repaid  seller  marketplace   3,000.00",
+      "",
+      "The seller pays the buyer 21,000.00",
+      "The seller pays the marketplace 3,000.00",
+    ]
+    expect run_command("--json policy", input: input).stdout
+      .words()
+      .list()
+      .join("")
+      .contains(
+        `{"cause":{"claims_repaid":{"extra":"Warranty"}},`
+          + `"transfer":{"from":"seller","to":"marketplace","amount":3000.00}}`
+      )
   })
 }
 

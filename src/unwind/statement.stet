@@ -24,6 +24,7 @@ fn cause_label(cause: Cause) -> Text {
   match cause {
     :paid_out(item) => "{item_label(item)}, paid out"
     :waived(item) => "{item_label(item)}, charge waived"
+    :claims_repaid(item) => "{item_label(item)}, claims repaid"
     :trade_in_credit => "Trade-in credit, reversed"
     :commission => "Commission, returned"
     :replacement => "Replacement car"

@@ -48,6 +48,7 @@ fn expected_lines(settlement: Settlement) -> List<Text> {
     cause: Text = match debt.cause {
       :paid_out(item) => "{name_of(item)} paid out"
       :waived(item) => "{name_of(item)} charge waived"
+      :claims_repaid(item) => "{name_of(item)} claims repaid"
       :trade_in_credit => "Trade-in credit reversed"
       :commission => "Commission returned"
       :replacement => "Replacement car"

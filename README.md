@@ -73,6 +73,7 @@ These hold for every call of `settle`. The claims are at the top of that functio
 **Who ends up with what**
 - The buyer of a misdescribed car leaves with exactly what they put in, counting payments, a trade-in that's handed back and any replacement car. Any other buyer leaves with that less what's spent. No buyer leaves with more than they put in, or loses more than that.
 - The seller and the marketplace each end up where they were before the sale, counting every warranty claim that they paid, with two exceptions. Whoever misdescribed the car is down by all that's spent, and by all claims beyond a warranty's price. If nobody is to blame, such claims stay with whoever sold the warranty.
+- If the other party misdescribed the car, nobody is out of pocket on any one warranty that they sold.
 - The settlement names the party that bears what's spent.
 - Each debt is listed with its true cause, parties and amount. Each party's payments come to exactly its debts, and the three balances add up to zero.
 - There are at most two payments, each from a party that owes overall to one that's owed.

@@ -13,8 +13,8 @@ import ./src/parts as deal_parts {
 }
 import ./src/policy as policies
 import ./src/rules {
-  credits, debts_for_parts, debts_of, first_extra, handed_over, lists_deal, lists_spent, takings,
-  total_repaid, uncovered_claims,
+  credits, debts_for_parts, debts_of, first_extra, handed_over, is_made_whole, lists_deal,
+  lists_spent, repayment_is_enough, takings, total_repaid, uncovered_claims,
 }
 
 // The types that callers build.
@@ -207,6 +207,15 @@ pub fn settle(policy: Policy, deal: Deal, request: Return) -> Settlement fails R
     }
   }
 
+  // Nobody is out of pocket on any one warranty that it sold, if the other misdescribed the car.
+  claim if succeeds and is_misdescribed {
+    every at, extra in deal.extras {
+      if extra.sold_by != deal.sale.described_by {
+        is_made_whole(extra, result.parts[first_extra(deal) + at], result.debts)
+      }
+    }
+  }
+
   // A replacement is paid for by the whole of the buyer's balance before any top-up.
   claim if succeeds { result.carry?.price == request.replacement?.price }
   claim if succeeds and result.carry is some(carry) {
@@ -222,6 +231,14 @@ pub fn settle(policy: Policy, deal: Deal, request: Return) -> Settlement fails R
   parts = split(policy, deal, usage, request.replacement)
   ledger = post_debts(deal, parts, spent_borne_by, request.replacement) catch TooLarge(_) {
     fail Refusal.too_large
+  }
+
+  prove every at, extra in deal.extras {
+    if is_misdescribed and extra.sold_by != deal.sale.described_by {
+      is_made_whole(extra, parts[first_extra(deal) + at], ledger.debts)
+    }
+  } by {
+    repayment_is_enough(parts, deal, request.replacement, at)
   }
 
   Settlement {

@@ -138,6 +138,17 @@ spec fn claims_paid(extra: Extra) -> Int {
   if extra.cover is :warranty(warranty) { warranty.claims_paid.units } else { 0 }
 }
 
+// Whoever sold this extra gets back all that it paid for it, in claims and to the buyer: either the
+// price covers that, or the other trader owes the rest.
+pub spec fn is_made_whole(extra: Extra, part: Part, debts: [Debt]) -> Bool {
+  shortfall = claims_paid(extra) + part.paid_out.units - extra.price.units
+  shortfall <= 0 or debts.any(owed => {
+    owed.cause == :claims_repaid(part.item)
+      and owed.transfer.gain(extra.sold_by.party) >= shortfall
+      and owed.transfer.gain(:buyer) == 0
+  })
+}
+
 // The cents' worth of cars that a trader hands the buyer: the trade-in, a replacement or both.
 pub spec fn handed_over(trader: Trader, deal: Deal, replacement: Replacement?) -> Int {
   returns_trade_in = deal.trade_in is some(trade_in)
@@ -187,6 +198,13 @@ pub spec fn debts_for_parts(
   spent_borne_by: Party,
   deal: Deal,
 ) -> [Debt] {
+  // Every repayment for those parts is in the list.
+  claim every at, extra in deal.extras {
+    if first_extra(deal) + at < count <= parts.size {
+      every owed in debt_for_claims(extra, spent_borne_by) { result.has(owed) }
+    }
+  }
+
   if count <= 0 or count > parts.size { return [] }
   part = parts[count - 1]
   waived = if spent_borne_by == :buyer {
@@ -196,12 +214,7 @@ pub spec fn debts_for_parts(
   }
 
   repaid = if deal.extras.get(count - 1 - first_extra(deal)) is some(extra) {
-    debt(
-      :claims_repaid(:extra(extra.name)),
-      spent_borne_by,
-      extra.sold_by.party,
-      Money.units(repayment(extra, spent_borne_by)),
-    )
+    debt_for_claims(extra, spent_borne_by)
   } else {
     []
   }
@@ -210,6 +223,11 @@ pub spec fn debts_for_parts(
     + debt(:paid_out(part.item), part.holder.party, :buyer, part.paid_out)
     + waived
     + repaid
+}
+
+spec fn debt_for_claims(extra: Extra, spent_borne_by: Party) -> [Debt] {
+  amount = Money.units(repayment(extra, spent_borne_by))
+  debt(:claims_repaid(:extra(extra.name)), spent_borne_by, extra.sold_by.party, amount)
 }
 
 // The cents of claims that are repaid in all.
@@ -229,6 +247,29 @@ spec fn repayment(extra: Extra, spent_borne_by: Party) -> Int {
     0
   } else {
     beyond_price(extra)
+  }
+}
+
+// A warranty whose claims are beyond its price has nothing paid out, so its repayment is enough.
+pub proof fn repayment_is_enough(parts: [Part], deal: Deal, replacement: Replacement?, at: Int) {
+  require 0 <= at < deal.extras.size and first_extra(deal) + at < parts.size
+
+  spec extra = deal.extras[at]
+  spec part = parts[first_extra(deal) + at]
+  spec to_blame = deal.sale.described_by
+  claim if extra.sold_by != to_blame
+      and part.item == :extra(extra.name)
+      and part.paid_out.units <= max(extra.price.units - claims_paid(extra), 0) {
+    is_made_whole(extra, part, debts_of(parts, to_blame.party, deal, replacement))
+  }
+
+  prove every owed in debt_for_claims(extra, to_blame.party) {
+    debts_for_parts(parts, parts.size, to_blame.party, deal).has(owed)
+  }
+
+  prove if repayment(extra, to_blame.party) > 0 {
+    debts_of(parts, to_blame.party, deal, replacement)
+      .has(debt_for_claims(extra, to_blame.party)[0])
   }
 }
 

@@ -266,11 +266,6 @@ pub proof fn repayment_is_enough(parts: [Part], deal: Deal, replacement: Replace
   prove every owed in debt_for_claims(extra, to_blame.party) {
     debts_for_parts(parts, parts.size, to_blame.party, deal).has(owed)
   }
-
-  prove if repayment(extra, to_blame.party) > 0 {
-    debts_of(parts, to_blame.party, deal, replacement)
-      .has(debt_for_claims(extra, to_blame.party)[0])
-  }
 }
 
 // A debt of nothing isn't listed.

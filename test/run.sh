@@ -57,3 +57,19 @@ grep -qF '"buyer": 10950.00' out
 } | head -n 1 > out
 test "$(cat code)" = 3
 grep -qF 'the output is incomplete' err
+
+# Each of 200,000 warranties with one name cost 0.01 and had claims of 0.03, so 4,000.00 is repaid.
+sed 's/"changed_mind": "no_fault"/"rust": "misdescribed"/' policy.json > blaming.json
+awk 'BEGIN {
+  print "{\"deal\": {\"extras\": ["
+  for (i = 0; i < 200000; i++) {
+    printf "%s{\"name\": \"Warranty\", \"price\": 0.01, ", (i ? "," : "")
+    print "\"sold_by\": \"marketplace\","
+    print "\"cover\": {\"type\": \"warranty\", \"term_days\": 730, \"claims_paid\": 0.03}}"
+  }
+  print "],"
+}' > warranties.json
+sed 's/{"deal": {//; s/changed_mind/rust/' case.json >> warranties.json
+"$PROGRAM" blaming.json warranties.json > out
+test "$(grep -c '^Warranty, claims repaid ' out)" = 200000
+test "$(tail -n 1 out)" = 'The seller pays the marketplace 4,000.00'

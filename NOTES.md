@@ -1,11 +1,7 @@
 # Notes
 
 ## Open questions about the spec
-- **What counts as a usage charge?** We take it to be the charge for distance and the used share of each extra. Fees that can't be recovered are treated the same way, so the buyer of a misdescribed car loses nothing at all.
-- **Who pays for what's waived?** Whoever described the car: the seller or the marketplace. The other one ends up as in any other return.
-- **Does a misdescribed car get longer to come back?** Not here. The spec speaks only of returns within the guarantee, so its limits apply whatever the reason.
-- **May the buyer choose between the trade-in and its value?** No. It's handed back unless it has been resold, or the party that holds it also sells the replacement.
-- **Should a marketplace that only collects for another seller keep the trade-in?** Here it does, since a replacement's `sold_by` can't tell collecting from selling. The buyer gets the agreed value. The alternative is a third kind of seller, and the trade-in handed back.
+None.
 
 ## Rules that must always hold
 1. I get back my trade-in or its agreed value: never both, and never neither.
@@ -19,6 +15,11 @@
 9. A repayment of claims never changes what the buyer gets or owes overall.
 
 ## Other rules
+- The waiver covers the charge for distance, the used share of each extra and fees that can't be recovered.
+- Whoever described the car pays for what's waived.
+- The guarantee's limits are the same for every reason.
+- The buyer doesn't choose between the trade-in and its value. It's handed back unless it has been resold, or the party that holds it also sells the replacement.
+- A marketplace that only collects for the replacement's seller counts as selling it.
 - The day of delivery is day 0. The guarantee's last day and last unit of distance are inside it.
 - Every charge is rounded down to the cent, in the buyer's favor.
 - A reason has to match one of the policy's exactly.
@@ -27,3 +28,5 @@
 - The deal is taken to have been paid in full, with whoever took the trade-in paying its agreed value toward the buyer's bill. Repaying a loan is up to the buyer.
 - A gain or a loss on reselling the trade-in stays with whoever resold it.
 - The statement prints every name whole. A line whose label is over 80 characters isn't lined up with the others.
+- The statement labels a fee by its name, even if that's "Car" or "Trade-in". The JSON tells them apart.
+- `--help` exits with 101 if its output can't be written.

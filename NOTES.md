@@ -6,27 +6,39 @@ None.
 ## Rules that must always hold
 1. I get back my trade-in or its agreed value: never both, and never neither.
 2. If the policy blames my return on a misdescribed car, I pay nothing for having used it.
-3. There are at most two payments, and they balance to the cent: each of us pays or gets exactly what we owe or are owed.
+3. There are at most two payments besides the lender's. The payments among all four of us balance to the cent: overall, each of us pays or gets exactly what we owe or are owed.
 4. Every cent that I put in is handed back, paid out or spent. I never get more than I put in, and I'm never charged more for a part than it cost.
 5. Taking a replacement car neither costs me any of my balance nor adds to it.
 6. A return within the guarantee is settled, and one outside it is refused.
 7. The seller gets the car back. The seller and the marketplace each end up where they were before the sale, except that whoever misdescribed the car bears what's spent and all claims beyond a warranty's price. If nobody is to blame, such claims stay with whoever sold the warranty.
 8. If the other party misdescribed the car, I'm never out of pocket on a warranty that I sold.
 9. A repayment of claims never changes what the buyer gets or owes overall.
+10. The lender gets the whole payoff, less only what's moved, in one payment from the seller. What's moved is never more than the replacement's price.
+11. If the car was misdescribed, having borrowed for it costs me nothing.
+
+In these rules, a loan's interest counts as something that the buyer put in, and the payment to the lender as something that the buyer got.
 
 ## Other rules
-- The waiver covers the charge for distance, the used share of each extra and fees that can't be recovered.
+- The waiver covers the charge for distance, the used share of each extra, fees that can't be recovered and a loan's interest.
 - Whoever described the car pays for what's waived.
 - The guarantee's limits are the same for every reason.
-- The buyer doesn't choose between the trade-in and its value. It's handed back unless it has been resold, or the party that holds it also sells the replacement.
+- The buyer doesn't choose between the trade-in and its value. It's handed back unless it has been resold, or the party that holds it also sells the replacement. A loan makes no difference to that.
 - A marketplace that only collects for the replacement's seller counts as selling it.
 - The day of delivery is day 0. The guarantee's last day and last unit of distance are inside it.
 - Every charge is rounded down to the cent, in the buyer's favor.
 - A reason has to match one of the policy's exactly.
 - Claims are repaid for each warranty alone, even one that cost nothing. The debt is listed directly after that warranty's other debts, or where they would have been.
 - The marketplace gives up its commission on every return, whoever is to blame.
-- The deal is taken to have been paid in full, with whoever took the trade-in paying its agreed value toward the buyer's bill. Repaying a loan is up to the buyer.
+- The deal is taken to have been paid in full, with whoever took the trade-in paying its agreed value toward the buyer's bill.
 - A gain or a loss on reselling the trade-in stays with whoever resold it.
+- A loan may be for more than the deal cost. It's bad input if its quote and installments add up to less than was borrowed.
+- The payoff is the quote, plus `per_day` for each day from `quote_good_through` to the return. An earlier return doesn't lower it. The quote may have any date, even one before the delivery.
+- The interest is the payoff plus the installments, less what was borrowed. It's the last part listed, even at zero, and the lender holds it.
+- With `moves_loan`, the smaller of the payoff and the replacement's price is moved. The buyer goes on owing that outside the settlement, and the interest is the same. Without a loan, `moves_loan` has no effect.
+- The buyer owes the lender the rest of the payoff. That debt is listed after the commission's place and before the replacement's.
+- The seller's payment to the lender is listed first, and is made even if the seller is owed money overall or the refund doesn't cover it. A buyer who's short pays a trader, and never the lender.
+- The balance that's carried into a replacement is the buyer's after the debt to the lender, and may be negative.
+- A loan's payoff and interest count among the amounts that can be too large to add up.
 - The statement prints every name whole. A line whose label is over 80 characters isn't lined up with the others.
-- The statement labels a fee by its name, even if that's "Car" or "Trade-in". The JSON tells them apart.
+- The statement labels a fee by its name, even if that's "Car", "Trade-in" or "Loan interest". The JSON tells them apart.
 - `--help` exits with 101 if its output can't be written.

@@ -7,7 +7,7 @@ import ./money { Amount }
 pub type Count = Int where it >= 0, "can't be negative"
 pub type Term = Int where it >= 1, "must be at least 1"
 
-pub type Party = buyer | seller | marketplace
+pub type Party = buyer | seller | marketplace | lender
 
 // A party on the other side of the deal from the buyer.
 pub table Trader | party: Party {

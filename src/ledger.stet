@@ -1,4 +1,4 @@
-// Adds up what the three parties owe each other, and nets it into the fewest payments.
+// Adds up what the parties owe each other, and nets it into payments.
 import ./deal { Item, Party }
 import ./money { Amount, Money }
 
@@ -6,13 +6,28 @@ import ./money { Amount, Money }
 pub data Transfer { from: Party, to: Party, amount: Amount }
 
 // What each party is owed overall. A party that owes has a negative balance.
-pub data Balances { buyer: Money, seller: Money, marketplace: Money }
+pub data Balances {
+  buyer: Money,
+  seller: Money,
+  marketplace: Money,
+  lender: Money? = none,  // none unless there's a loan
+}
 
 pub fn Balances.of(self, party: Party) -> Money {
   match party {
     :buyer => @buyer
     :seller => @seller
     :marketplace => @marketplace
+    :lender => @lender else 0
+  }
+}
+
+// The cents that a party is still owed once the seller has paid the lender.
+pub spec fn Balances.after_lender(self, party: Party) -> Int {
+  match party {
+    :seller => @seller.units + @of(:lender).units
+    :lender => 0
+    else => @of(party).units
   }
 }
 
@@ -36,28 +51,36 @@ pub data TooLarge {}
 
 pub type Ledger {
   pub readonly debts: List<Debt> = [],
-  pub readonly balances: Balances = Balances { buyer: 0, seller: 0, marketplace: 0 },
+  pub readonly balances: Balances,
   // All the debts added up. No balance can be larger, so only this is tested for overflow.
   pub readonly turnover: Amount = 0,
 }
   claim every party: Party {
     @balances.of(party).units == @debts.sum(debt => debt.transfer.gain(party))
   }
-  claim @balances.buyer + @balances.seller + @balances.marketplace == 0
+  claim @balances.buyer + @balances.seller + @balances.marketplace + @balances.of(:lender) == 0
+  claim @balances.of(:lender) >= 0
   claim every party: Party { -@turnover <= @balances.of(party) <= @turnover }
+  claim -@turnover.units <= @balances.after_lender(:seller) <= @turnover.units
 
-pub fn Ledger.new() -> Ledger { Ledger {} }
+// A lender has a balance even if it's owed nothing.
+pub fn Ledger.new(has_lender: Bool = false) -> Ledger {
+  lender: Money? = if has_lender { 0 } else { none }
+  Ledger { balances: Balances { buyer: 0, seller: 0, marketplace: 0, lender } }
+}
 
 fn Balances.add(edit self, party: Party, change: Money) {
   match party {
     :buyer => @buyer += change
     :seller => @seller += change
     :marketplace => @marketplace += change
+    :lender => @lender = @of(:lender) + change
   }
 }
 
 // Records a debt, unless it's for nothing.
 pub fn Ledger.owe(edit self, from: Party, to: Party, amount: Amount, take cause: Cause) {
+  proved require from != :lender or amount == 0
   claim never panics
   claim fails == (old @turnover.units + amount.units > Int.max_value())
 
@@ -68,6 +91,20 @@ pub fn Ledger.owe(edit self, from: Party, to: Party, amount: Amount, take cause:
   @debts.push(Debt { cause, transfer: Transfer { from, to, amount } })
 }
 
+// Any payment to the lender is the first, and the seller makes it. At most two others follow, each
+// from a party that then still owes to one that's still owed.
+pub spec fn is_netted(payments: [Transfer], balances: Balances) -> Bool {
+  first = if balances.of(:lender) == 0 { 0 } else { 1 }
+  payments.size <= first + 2 and every at, payment in payments {
+    payment.amount > 0
+      and if at < first {
+        payment.from == :seller and payment.to == :lender and payment.amount == balances.of(:lender)
+      } else {
+        balances.after_lender(payment.from) < 0 < balances.after_lender(payment.to)
+      }
+  }
+}
+
 // The payments that clear every balance.
 pub fn Ledger.payments(self) -> List<Transfer> {
   claim never panics
@@ -75,21 +112,24 @@ pub fn Ledger.payments(self) -> List<Transfer> {
     result.sum(payment => payment.gain(party)) == @balances.of(party).units
   }
 
-  claim every payment in result {
-    payment.amount > 0 and @balances.of(payment.from) < 0 < @balances.of(payment.to)
-  }
+  claim is_netted(result, @balances)
 
-  claim result.size <= 2
-
-  @payment_between(:buyer, :seller)
-    + @payment_between(:buyer, :marketplace)
-    + @payment_between(:seller, :marketplace)
+  // The seller pays the lender whatever its own balance, since it needs the lien released.
+  to_lender = @balances.of(:lender)
+  rest = Balances { ..@balances, seller: @balances.seller + to_lender, lender: none }
+  payment_of(to_lender, :seller, :lender)
+    + rest.payment_between(:buyer, :seller)
+    + rest.payment_between(:buyer, :marketplace)
+    + rest.payment_between(:seller, :marketplace)
 }
 
 // Among three parties there's only one debtor or only one creditor, so the smaller of two opposite
 // balances is always paid in full between those two.
-fn Ledger.payment_between(self, one: Party, other: Party) -> List<Transfer> {
-  (from, to) = if @balances.of(one) < 0 { (one, other) } else { (other, one) }
-  amount = min(-@balances.of(from), @balances.of(to))
+fn Balances.payment_between(self, one: Party, other: Party) -> List<Transfer> {
+  (from, to) = if @of(one) < 0 { (one, other) } else { (other, one) }
+  payment_of(min(-@of(from), @of(to)), from, to)
+}
+
+fn payment_of(amount: Money, from: Party, to: Party) -> List<Transfer> {
   if amount > 0 { [Transfer { from, to, amount }] } else { [] }
 }

@@ -36,3 +36,30 @@ test "debts that add up to more than Money holds are refused" {
   expect ledger_of([most]).payments() == [most]
   expect ledger_of([most, Transfer { ..most, amount: 0.01 }]) fails TooLarge {}
 }
+
+test "the seller pays the lender first, even if the seller is owed money overall" {
+  ledger = ledger_of([
+    Transfer { from: :buyer, to: :lender, amount: 100 },
+    Transfer { from: :buyer, to: :seller, amount: 30 },
+    Transfer { from: :marketplace, to: :seller, amount: 5 },
+  ])
+  expect ledger.payments() == [
+    Transfer { from: :seller, to: :lender, amount: 100 },
+    Transfer { from: :buyer, to: :seller, amount: 130 },
+    Transfer { from: :marketplace, to: :seller, amount: 5 },
+  ]
+}
+
+test "a lender that's owed nothing has a balance, and gets no payment" {
+  expect Ledger().balances.lender is none
+  expect Ledger(has_lender: true).balances.lender == 0
+  expect Ledger(has_lender: true).payments() == []
+}
+
+test "the payment to the lender doesn't count toward what's too large a second time" {
+  amount = Money.units(Int.max_value())
+  expect ledger_of([Transfer { from: :buyer, to: :lender, amount }]).payments() == [
+    Transfer { from: :seller, to: :lender, amount },
+    Transfer { from: :buyer, to: :seller, amount },
+  ]
+}

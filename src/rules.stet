@@ -232,11 +232,9 @@ spec fn debt_for_claims(extra: Extra, spent_borne_by: Party) -> [Debt] {
 
 // The cents of claims that are repaid in all.
 pub spec fn total_repaid(extras: [Extra], spent_borne_by: Party) -> Int {
-  claim result == match spent_borne_by {
-    :buyer => 0
-    :seller => uncovered_claims(:marketplace, extras)
-    :marketplace => uncovered_claims(:seller, extras)
-  }
+  claim if spent_borne_by == :buyer { result == 0 }
+  claim if spent_borne_by == :seller { result == uncovered_claims(:marketplace, extras) }
+  claim if spent_borne_by == :marketplace { result == uncovered_claims(:seller, extras) }
 
   extras.sum(extra => repayment(extra, spent_borne_by))
 }

@@ -41,6 +41,7 @@ fn expected_lines(settlement: Settlement) -> List<Text> {
     :buyer => "The buyer bears what's spent."
     :seller => "The seller misdescribed the car and bears what's spent."
     :marketplace => "The marketplace misdescribed the car and bears what's spent."
+    :lender => panic("a lender never bears what's spent")
   })
 
   if settlement.debts.size > 0 { lines.push("Owed for By To Amount") }

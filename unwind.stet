@@ -7,6 +7,7 @@ import time
 import ./src/deal as deals { Usage }
 import ./src/extras { excess_claims }
 import ./src/ledger as ledgers { Ledger, TooLarge }
+import ./src/loan { interest_on }
 import ./src/money
 import ./src/parts as deal_parts {
   extra_at, paid_out_by, returns_once, split, total_handed_back, total_paid_out, total_spent,
@@ -33,6 +34,7 @@ pub type ServicePlan = deals.ServicePlan
 pub type Fee = deals.Fee
 pub type FeeStatus = deals.FeeStatus
 pub type PassedOn = deals.PassedOn
+pub type Loan = deals.Loan
 pub type Return = deals.Return
 pub type Replacement = deals.Replacement
 pub type Trader = deals.Trader
@@ -228,7 +230,11 @@ pub fn settle(policy: Policy, deal: Deal, request: Return) -> Settlement fails R
 
   spent_borne_by = who_bears_spent(policy, deal.sale, request.reason)
   usage = covered_usage(policy, deal.sale, request)
-  parts = split(policy, deal, usage, request.replacement)
+  interest = deal.loan.map(loan => interest_on(loan, request.on)) catch TooLarge(_) {
+    fail Refusal.too_large
+  }
+
+  parts = split(policy, deal, usage, interest, request.replacement)
   ledger = post_debts(deal, parts, spent_borne_by, request.replacement) catch TooLarge(_) {
     fail Refusal.too_large
   }
@@ -325,7 +331,7 @@ fn post_debts(
       )
     }
 
-    ledger.owe(part.holder.party, :buyer, part.paid_out, :paid_out(part.item))
+    ledger.owe(part.holder, :buyer, part.paid_out, :paid_out(part.item))
     if spent_borne_by != :buyer {
       ledger.owe(spent_borne_by, :buyer, part.spent, :waived(part.item))
       if extra_at(deal, at) is some(extra) and extra.sold_by.party != spent_borne_by {

@@ -316,3 +316,62 @@ test "what the buyer owes on the old deal is carried too" {
   expect settlement.parts[1].handed_back_to == :buyer
   expect settlement.carry == Carry { price: 5000, carried: -3000, top_up: 8000 }
 }
+
+// Its quote runs out on the day that `returned` brings the car back.
+fn sample_loan() -> Loan {
+  Loan {
+    borrowed: 18_000,
+    quote: 18_050,
+    quote_good_through: days_after_delivery(10),
+    per_day: 4.25,
+  }
+}
+
+fn financed(loan: Loan = sample_loan()) -> Deal { Deal { ..plain_deal(), loan } }
+
+fn returned(
+  deal: Deal,
+  reason: Str = "changed_mind",
+  days: Int = 10,
+  replacement: Replacement? = none,
+) -> Settlement {
+  request = Return { on: days_after_delivery(days), distance: 350, reason, replacement }
+  settle(sample_policy(), deal, request)
+}
+
+fn interest_of(amount: Amount) -> Part {
+  Part { item: :loan_interest, value: amount, holder: :lender, spent: amount }
+}
+
+test "a loan's interest is the last part, and is all spent" {
+  settlement = returned(Deal { ..deal_with_fee(:held), loan: sample_loan() })
+  expect settlement.parts.map(part => part.item) == [:car, :fee("Registration"), :loan_interest]
+  expect settlement.parts[2] == interest_of(50)
+}
+
+test "interest grows for each day after the quote runs out, and an earlier return doesn't lower it" {
+  expect returned(financed(), days: each(0, 9, 10)).parts[1] == interest_of(50)
+  expect returned(financed(), days: 11).parts[1] == interest_of(54.25)
+
+  // These 20 days begin before the delivery, and include a leap day.
+  stale = Loan { ..sample_loan(), quote_good_through: days_after_delivery(-10) }
+  expect returned(financed(stale)).parts[1] == interest_of(135)
+}
+
+test "installments count toward the interest, which is listed even at zero" {
+  loan = Loan { ..sample_loan(), installments_paid: 400, quote: 17_750 }
+  expect returned(financed(loan)).parts[1] == interest_of(150)
+  expect returned(financed(Loan { ..loan, quote: 17_600 })).parts[1] == interest_of(0)
+}
+
+test "a payoff or interest can be too large to add up, but the guarantee is looked at first" {
+  most = Money.units(Int.max_value())
+  costly = Loan { ..sample_loan(), per_day: most }
+  expect returned(financed(costly)).parts[1] == interest_of(50)
+  expect returned(financed(costly), days: each(11, 30)) fails :too_large
+  expect returned(financed(costly), days: 31) fails :too_late(31, 30)
+
+  overpaid = Loan { ..sample_loan(), installments_paid: most - 50 }
+  expect returned(financed(overpaid)).parts[1] == interest_of(most)
+  expect returned(financed(Loan { ..overpaid, quote: 18_050.01 })) fails :too_large
+}

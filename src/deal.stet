@@ -62,11 +62,23 @@ pub fn FeeStatus.recoverable(self, amount: Amount) -> Amount {
   }
 }
 
+// What the buyer borrowed for the car, which the lender has a lien on.
+pub data Loan {
+  borrowed: Amount,               // may be more than the deal cost
+  installments_paid: Amount = 0,  // all that the buyer has paid the lender since
+  quote: Amount,                  // what closes the loan, up to and including the next date
+  quote_good_through: time.Date,
+  per_day: Amount,  // what's added for each day after that
+}
+  where quote >= borrowed - installments_paid,
+    "the quote and the installments add up to less than was borrowed"
+
 pub data Deal {
   sale: Sale,
   trade_in: TradeIn? = none,
   extras: List<Extra> = [],
   fees: List<Fee> = [],
+  loan: Loan? = none,
 }
 
 // The cents that the buyer put in, as money or as a trade-in.
@@ -79,7 +91,7 @@ pub spec fn Deal.trade_in_value(self) -> Int {
 }
 
 // Names one part of a deal.
-pub type Item = car | trade_in | extra(Text) | fee(Text)
+pub type Item = car | trade_in | extra(Text) | fee(Text) | loan_interest
 
 // Another car that the buyer takes in place of a refund.
 pub data Replacement {

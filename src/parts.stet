@@ -10,7 +10,7 @@ import ./rules { credits, from_extras, from_fees, handed_over, lists_deal, lists
 pub data Part {
   item: Item,
   value: Amount,                  // what it counted for in the deal
-  holder: Trader,                 // who received that value, and so has to give it back
+  holder: Party,                  // who received that value, and so has to give it back
   handed_back_to: Party? = none,  // who gets the thing itself
   paid_out: Amount = 0,           // goes back to the buyer as money
   spent: Amount = 0,              // used up, or gone for good to someone outside the deal
@@ -37,7 +37,7 @@ fn car_part(policy: Policy, sale: Sale, usage: Usage) -> Part {
 // The trade-in is paid out at its agreed value if it's gone, or if its holder also sells the
 // replacement, and so keeps it toward that car.
 fn trade_in_part(trade_in: TradeIn, replacement: Replacement?) -> Part {
-  part = Part { item: :trade_in, value: trade_in.agreed_value, holder: trade_in.taken_by }
+  part = Part { item: :trade_in, value: trade_in.agreed_value, holder: trade_in.taken_by.party }
   if trade_in.is_resold or replacement?.sold_by == trade_in.taken_by {
     Part { ..part, paid_out: part.value }
   } else {
@@ -50,7 +50,7 @@ fn extra_part(extra: Extra, usage: Usage) -> Part {
   Part {
     item: :extra(extra.name),
     value: extra.price,
-    holder: extra.sold_by,
+    holder: extra.sold_by.party,
     paid_out: extra.price - spent,
     spent,
   }
@@ -61,10 +61,15 @@ fn fee_part(fee: Fee) -> Part {
   Part {
     item: :fee(fee.name),
     value: fee.amount,
-    holder: fee.collected_by,
+    holder: fee.collected_by.party,
     paid_out,
     spent: fee.amount - paid_out,
   }
+}
+
+// The lender keeps the interest, so all of it is spent.
+fn interest_part(interest: Amount) -> Part {
+  Part { item: :loan_interest, value: interest, holder: :lender, spent: interest }
 }
 
 // The trade-in is listed once, and is either handed back or paid out in full.
@@ -84,7 +89,7 @@ pub spec fn total_paid_out(parts: [Part]) -> Int { parts.sum(part => part.paid_o
 pub spec fn total_spent(parts: [Part]) -> Int { parts.sum(part => part.spent.units) }
 
 pub spec fn paid_out_by(trader: Trader, parts: [Part]) -> Int {
-  parts.sum(part => if part.holder == trader { part.paid_out.units } else { 0 })
+  parts.sum(part => if part.holder == trader.party { part.paid_out.units } else { 0 })
 }
 
 // The trade-in is the only thing that a buyer can be handed.
@@ -98,8 +103,14 @@ pub fn extra_at(deal: Deal, at: Size) -> read Extra? {
   deal.extras.get(at - if deal.trade_in is none { 1 } else { 2 })
 }
 
-// Lists the car, the trade-in, the extras and the fees, in that order.
-pub fn split(policy: Policy, deal: Deal, usage: Usage, replacement: Replacement?) -> List<Part> {
+// Lists the car, the trade-in, the extras, the fees and the loan's interest, in that order.
+pub fn split(
+  policy: Policy,
+  deal: Deal,
+  usage: Usage,
+  interest: Amount?,
+  replacement: Replacement?,
+) -> List<Part> {
   claim lists_deal(result, deal, replacement)
   claim lists_spent(result, policy, deal, usage.days, usage.distance)
   claim every part in result { part.is_accounted_for() }
@@ -144,5 +155,6 @@ pub fn split(policy: Policy, deal: Deal, usage: Usage, replacement: Replacement?
     parts.push(fee_part(fee))
   }
 
+  if interest is some(amount) { parts.push(interest_part(amount)) }
   parts
 }

@@ -34,7 +34,7 @@ spec fn is_car(part: Part, sale: Sale) -> Bool {
 spec fn is_trade_in(part: Part, trade_in: TradeIn, replacement: Replacement?) -> Bool {
   part.item == :trade_in
     and part.value == trade_in.agreed_value
-    and part.holder == trade_in.taken_by
+    and part.holder == trade_in.taken_by.party
     and if goes_back(trade_in, replacement) {
       part.handed_back_to == :buyer and part.paid_out == 0
     } else {
@@ -50,14 +50,14 @@ spec fn goes_back(trade_in: TradeIn, replacement: Replacement?) -> Bool {
 spec fn is_extra(part: Part, extra: Extra) -> Bool {
   part.item == :extra(extra.name)
     and part.value == extra.price
-    and part.holder == extra.sold_by
+    and part.holder == extra.sold_by.party
     and part.handed_back_to is none
 }
 
 spec fn is_fee(part: Part, fee: Fee) -> Bool {
   part.item == :fee(fee.name)
     and part.value == fee.amount
-    and part.holder == fee.collected_by
+    and part.holder == fee.collected_by.party
     and part.handed_back_to is none
 }
 
@@ -220,7 +220,7 @@ pub spec fn debts_for_parts(
   }
 
   debts_for_parts(parts, count - 1, spent_borne_by, deal)
-    + debt(:paid_out(part.item), part.holder.party, :buyer, part.paid_out)
+    + debt(:paid_out(part.item), part.holder, :buyer, part.paid_out)
     + waived
     + repaid
 }

@@ -290,3 +290,46 @@ test "one long name doesn't multiply the size of the statement" with scenarios {
     expect run_command("policy", input: input).stdout.size <= traded_down_statement.size + 20_000
   })
 }
+
+const financed_case =
+  `{"deal":{"sale":{"price":20000,"delivered_on":"2027-01-04","described_by":"seller"},`
+    + `"loan":{"borrowed":18000,"quote":18050,"quote_good_through":"2027-01-14","per_day":4.25}},`
+    + `"return":{"on":"2027-01-14","distance":350,"reason":"changed_mind"}}`
+
+fn run_financed(original: Str, changed: Str) -> CommandResult {
+  run_command("policy", input: financed_case.replace(original, changed))
+}
+
+test "a loan's quote and installments have to cover what was borrowed" with scenarios {
+  with_tool(() => {
+    expect run_financed("18050", `17600,"installments_paid":400`).exit_code == 0
+    expect run_financed("18050", `17599.99,"installments_paid":400`)
+      == bad_field("deal.loan", "the quote and the installments add up to less than was borrowed")
+  })
+}
+
+test "a loan whose amounts can't be added up is refused, and isn't bad input" with scenarios {
+  with_tool(() => {
+    expect run_financed("18050", `92233720368547758.07,"installments_paid":92233720368547758.07`)
+      == failure(1, "refused: the amounts are too large to add up")
+  })
+}
+
+test "a loan needs every field but its installments" with scenarios {
+  field = each("borrowed", "quote", "quote_good_through", "per_day")
+  with_tool(() => {
+    var case = parsed(financed_case)
+    expect case.remove_at(["deal", "loan", field]) is not none
+    expect run_command("policy", input: case.json()) == bad_field("deal.loan.{field}", "is needed")
+  })
+}
+
+test "no amount of a loan can be negative" with scenarios {
+  field = each("borrowed", "installments_paid", "quote", "per_day")
+  with_tool(() => {
+    var case = parsed(financed_case)
+    expect case.put_at(["deal", "loan", field], parsed("-0.01"))
+    expect run_command("policy", input: case.json())
+      == bad_field("deal.loan.{field}", "can't be negative")
+  })
+}

@@ -17,6 +17,7 @@ fn item_label(item: Item) -> Text {
     :car => "Car"
     :trade_in => "Trade-in"
     :extra(name) | :fee(name) => name
+    :loan_interest => "Loan interest"
   }
 }
 

@@ -27,6 +27,7 @@ fn name_of(item: Item) -> Text {
     :trade_in => "Trade-in"
     :extra(name) => name
     :fee(name) => name
+    :loan_interest => "Loan interest"
   }
 }
 

@@ -1,0 +1,17 @@
+// Works out what closes the buyer's loan, and what borrowing has cost.
+import time
+import ./deal { Loan }
+import ./ledger { TooLarge }
+import ./money { Amount, Money }
+
+// What closes the loan on this date. A date before the quote runs out doesn't lower it.
+fn payoff_on(loan: Loan, date: time.Date) -> Amount {
+  days_late = max(time.days_between(loan.quote_good_through, date), 0)
+  cents = i128(loan.quote.units) + i128(loan.per_day.units) * i128(days_late)
+  Money.units(Int.of(cents) else fail TooLarge {})
+}
+
+// What the lender gets in all beyond what it advanced, if the loan is closed on this date.
+pub fn interest_on(loan: Loan, date: time.Date) -> Amount {
+  payoff_on(loan, date).checked_add(loan.installments_paid - loan.borrowed) else fail TooLarge {}
+}

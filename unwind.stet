@@ -7,7 +7,7 @@ import time
 import ./src/deal as deals { Usage }
 import ./src/extras { excess_claims }
 import ./src/ledger as ledgers { Ledger, TooLarge }
-import ./src/loan { interest_on }
+import ./src/loan as loans { interest_on, pay_off }
 import ./src/money
 import ./src/parts as deal_parts {
   extra_at, paid_out_by, returns_once, split, total_handed_back, total_paid_out, total_spent,
@@ -49,6 +49,7 @@ pub type Debt = ledgers.Debt
 pub type Cause = ledgers.Cause
 pub type Balances = ledgers.Balances
 pub type Transfer = ledgers.Transfer
+pub type LoanPayoff = loans.LoanPayoff
 
 // How a replacement car is paid for. The settlement's payments already include this.
 pub data Carry {
@@ -63,6 +64,7 @@ pub data Settlement {
   debts: List<Debt>,      // the workings: who owes whom, and why
   balances: Balances,
   payments: List<Transfer>,  // the only money that has to move
+  loan: LoanPayoff?,         // none unless there's a loan
   carry: Carry?,             // none unless there's a replacement
 }
 
@@ -230,12 +232,9 @@ pub fn settle(policy: Policy, deal: Deal, request: Return) -> Settlement fails R
 
   spent_borne_by = who_bears_spent(policy, deal.sale, request.reason)
   usage = covered_usage(policy, deal.sale, request)
-  interest = deal.loan.map(loan => interest_on(loan, request.on)) catch TooLarge(_) {
-    fail Refusal.too_large
-  }
-
+  (loan, interest) = close_loan(deal.loan, request) catch TooLarge(_) { fail Refusal.too_large }
   parts = split(policy, deal, usage, interest, request.replacement)
-  ledger = post_debts(deal, parts, spent_borne_by, request.replacement) catch TooLarge(_) {
+  ledger = post_debts(deal, parts, spent_borne_by, loan, request.replacement) catch TooLarge(_) {
     fail Refusal.too_large
   }
 
@@ -253,6 +252,7 @@ pub fn settle(policy: Policy, deal: Deal, request: Return) -> Settlement fails R
     debts: ledger.debts,
     balances: ledger.balances,
     payments: ledger.payments(),
+    loan,
     carry: request.replacement.map(car => carry_into(car, ledger.balances.buyer)),
   }
 }
@@ -278,6 +278,12 @@ fn covered_usage(policy: Policy, sale: Sale, request: Return) -> Usage {
   Usage { days, distance: request.distance }
 }
 
+// The loan's payoff and its interest, or neither if there's no loan.
+fn close_loan(loan: Loan?, request: Return) -> (LoanPayoff?, Amount?) {
+  terms = loan else return (none, none)
+  (pay_off(terms, request), interest_on(terms, request.on))
+}
+
 spec fn owed_to_buyer(parts: [Part], spent_borne_by: Party) -> Int {
   total_paid_out(parts) + (if spent_borne_by == :buyer { 0 } else { total_spent(parts) })
 }
@@ -296,6 +302,7 @@ fn post_debts(
   deal: Deal,
   parts: [Part],
   spent_borne_by: Party,
+  loan: LoanPayoff?,
   replacement: Replacement?,
 ) -> Ledger {
   spec owed = owed_to_buyer(parts, spent_borne_by)
@@ -316,7 +323,7 @@ fn post_debts(
     }
   }
 
-  var ledger = Ledger()
+  var ledger = Ledger(has_lender: loan is not none)
   for at, part in parts {
     invariant ledger.balances.buyer.units == owed_to_buyer(parts[..at], spent_borne_by)
     invariant ledger.turnover.units
@@ -352,6 +359,7 @@ fn post_debts(
   }
 
   ledger.owe(:marketplace, :seller, deal.sale.commission, :commission)
+  if loan is some(closed) { ledger.owe(:buyer, :lender, closed.paid, :loan_repaid) }
   if replacement is some(car) {
     ledger.owe(:buyer, car.sold_by.party, car.price, :replacement)
   }

@@ -375,3 +375,92 @@ test "a payoff or interest can be too large to add up, but the guarantee is look
   expect returned(financed(overpaid)).parts[1] == interest_of(most)
   expect returned(financed(Loan { ..overpaid, quote: 18_050.01 })) fails :too_large
 }
+
+fn pays(from: Party, to: Party, amount: Amount) -> Transfer { Transfer { from, to, amount } }
+
+fn loan_repaid(amount: Amount) -> Debt {
+  Debt { cause: :loan_repaid, transfer: pays(:buyer, :lender, amount) }
+}
+
+test "the seller pays off the loan, and the buyer gets what's left of the refund" {
+  settlement = returned(financed(), days: each(10, 6))
+  expect settlement.parts.size == 2
+  expect settlement.parts[0].spent == 45 and settlement.parts[1] == interest_of(50)
+  expect settlement.debts == [to_buyer(:paid_out(:car), :seller, 19_955), loan_repaid(18_050)]
+  expect settlement.balances
+    == Balances { buyer: 1905, seller: -19_955, marketplace: 0, lender: 18_050 }
+  expect settlement.loan == LoanPayoff { payoff: 18_050, moved: 0, paid: 18_050 }
+  expect settlement.payments == [pays(:seller, :lender, 18_050), refund(:seller, 1905)]
+}
+
+test "whoever misdescribed the car bears the interest, so the buyer has the down payment back" {
+  var deal = financed()
+  deal.sale.described_by = :marketplace
+  settlement = returned(deal, "hidden_damage", days: 13)
+  expect settlement.loan?.payoff == 18_062.75
+  expect settlement.debts[1..] == [
+    to_buyer(:waived(:car), :marketplace, 45),
+    to_buyer(:waived(:loan_interest), :marketplace, 62.75),
+    loan_repaid(18_062.75),
+  ]
+  expect settlement.payments
+    == [pays(:seller, :lender, 18_062.75), refund(:seller, 1892.25), refund(:marketplace, 107.75)]
+}
+
+test "the lender isn't paid the installments again" {
+  expect returned(financed(Loan {
+    ..sample_loan(),
+    installments_paid: 400,
+    quote: 17_750,
+  })).payments == [pays(:seller, :lender, 17_750), refund(:seller, 2205)]
+}
+
+test "a buyer whose refund doesn't cover the loan pays a trader, and still gets the trade-in" {
+  var deal = financed()
+  deal.sale.commission = 600
+  deal.trade_in = TradeIn { agreed_value: 6000, taken_by: :seller, is_resold: false }
+  settlement = returned(deal)
+  expect settlement.parts[1].handed_back_to == :buyer
+  expect settlement.debts.last_items(2).map(debt => debt.cause) == [:commission, :loan_repaid]
+  expect settlement.payments == [
+    pays(:seller, :lender, 18_050),
+    pays(:buyer, :seller, 4095),
+    pays(:marketplace, :seller, 600),
+  ]
+}
+
+test "what's carried into a replacement is what's left after the loan" {
+  settlement =
+    returned(financed(), replacement: Replacement { price: 25_000, sold_by: :marketplace })
+  expect settlement.carry == Carry { price: 25_000, carried: 1905, top_up: 23_095 }
+  expect settlement.payments == [
+    pays(:seller, :lender, 18_050),
+    pays(:buyer, :marketplace, 23_095),
+    seller_to_marketplace(1905),
+  ]
+}
+
+test "a loan for more than the refund carries a debt, and a seller that's owed still pays it off" {
+  deal = financed(Loan { ..sample_loan(), borrowed: 22_000, quote: 22_060 })
+  settlement = returned(deal, replacement: Replacement { price: 25_000, sold_by: :seller })
+  expect settlement.parts[1] == interest_of(60)
+  expect settlement.carry == Carry { price: 25_000, carried: -2105, top_up: 27_105 }
+  expect settlement.balances.seller == 5045
+  expect settlement.payments == [pays(:seller, :lender, 22_060), pays(:buyer, :seller, 27_105)]
+}
+
+test "a loan that's already repaid leaves no debt, and its interest can still be waived" {
+  deal = financed(Loan { ..sample_loan(), installments_paid: 18_020, quote: 0 })
+  settlement = returned(deal, "hidden_damage")
+  expect settlement.debts.all(debt => debt.cause != :loan_repaid)
+  expect settlement.balances.lender == 0
+  expect settlement.payments == [refund(:seller, 20_020)]
+}
+
+test "the debt to the lender counts toward what's too large to add up" {
+  room = Money.units(Int.max_value()) - 19_955
+  loan = Loan { ..sample_loan(), quote: room }
+  expect returned(financed(loan)).payments
+    == [pays(:seller, :lender, room), pays(:buyer, :seller, room - 19_955)]
+  expect returned(financed(Loan { ..loan, quote: room + 0.01 })) fails :too_large
+}

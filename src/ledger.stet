@@ -43,6 +43,7 @@ pub type Cause =
   | claims_repaid(Item)  // and repays what the other trader paid beyond a warranty's price
   | trade_in_credit      // the buyer gives up what the trade-in took off the bill
   | commission           // the marketplace gives up what it earned on the sale
+  | loan_repaid          // the buyer closes the loan, or what isn't moved of it
   | replacement          // the buyer pays for another car
 
 pub data Debt { cause: Cause, transfer: Transfer }

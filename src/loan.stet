@@ -1,8 +1,20 @@
 // Works out what closes the buyer's loan, and what borrowing has cost.
 import time
-import ./deal { Loan }
+import ./deal { Loan, Return }
 import ./ledger { TooLarge }
 import ./money { Amount, Money }
+
+// How the loan is closed. The settlement's payments already include this.
+pub data LoanPayoff {
+  payoff: Amount,  // what closes the loan on the day of the return
+  moved: Amount,   // onto the replacement, so the buyer goes on owing it outside the settlement
+  paid: Amount,    // the rest, which the seller pays the lender
+}
+
+pub fn pay_off(loan: Loan, request: Return) -> LoanPayoff {
+  payoff = payoff_on(loan, request.on)
+  LoanPayoff { payoff, moved: 0, paid: payoff }
+}
 
 // What closes the loan on this date. A date before the quote runs out doesn't lower it.
 fn payoff_on(loan: Loan, date: time.Date) -> Amount {

@@ -333,3 +333,19 @@ test "no amount of a loan can be negative" with scenarios {
       == bad_field("deal.loan.{field}", "can't be negative")
   })
 }
+
+test "--json has the lender's balance and the loan's payoff" with scenarios {
+  with_tool(() => {
+    expect run_command("--json policy", input: financed_case).stdout.words().list().join("")
+      == `{"parts":[{"item":"car","value":20000.00,"holder":"seller","handed_back_to":"seller",`
+        + `"paid_out":19955.00,"spent":45.00},{"item":"loan_interest","value":50.00,`
+        + `"holder":"lender","paid_out":0.00,"spent":50.00}],"spent_borne_by":"buyer",`
+        + `"debts":[{"cause":{"paid_out":"car"},`
+        + `"transfer":{"from":"seller","to":"buyer","amount":19955.00}},{"cause":"loan_repaid",`
+        + `"transfer":{"from":"buyer","to":"lender","amount":18050.00}}],`
+        + `"balances":{"buyer":1905.00,"seller":-19955.00,"marketplace":0.00,"lender":18050.00},`
+        + `"payments":[{"from":"seller","to":"lender","amount":18050.00},`
+        + `{"from":"seller","to":"buyer","amount":1905.00}],`
+        + `"loan":{"payoff":18050.00,"moved":0.00,"paid":18050.00}}`
+  })
+}

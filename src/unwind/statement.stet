@@ -1,10 +1,11 @@
 // Writes a settlement out for people to read.
 import unicode
-import unwind { Carry, Cause, Debt, Item, Money, Part, Settlement, Transfer }
+import unwind { Carry, Cause, Debt, Item, LoanPayoff, Money, Part, Settlement, Transfer }
 
 pub fn statement(settlement: Settlement) -> Text {
   var sections: List<Text> = [parts_table(settlement.parts), blame_line(settlement)]
   if not settlement.debts.is_empty() { sections.push(debts_table(settlement.debts)) }
+  if settlement.loan is some(loan) { sections.push(loan_table(loan)) }
   if settlement.carry is some(carry) { sections.push(carry_table(carry)) }
   sections.push(payment_lines(settlement.payments))
   sections.join("\n")
@@ -28,6 +29,7 @@ fn cause_label(cause: Cause) -> Text {
     :claims_repaid(item) => "{item_label(item)}, claims repaid"
     :trade_in_credit => "Trade-in credit, reversed"
     :commission => "Commission, returned"
+    :loan_repaid => "Loan, repaid"
     :replacement => "Replacement car"
   }
 }
@@ -83,6 +85,15 @@ fn debts_table(debts: [Debt]) -> Text {
   }
 
   labeled_table(rows, [:left, :left, :left, :right])
+}
+
+fn loan_table(loan: LoanPayoff) -> Text {
+  rows: List<List<Text>> = [
+    ["Loan payoff", figure(loan.payoff)],
+    ["Loan moved", figure(loan.moved)],
+    ["Paid to the lender", figure(loan.paid)],
+  ]
+  unicode.format_table(rows, [:left, :right])
 }
 
 fn carry_table(carry: Carry) -> Text {

@@ -53,10 +53,17 @@ fn expected_lines(settlement: Settlement) -> List<Text> {
       :claims_repaid(item) => "{name_of(item)} claims repaid"
       :trade_in_credit => "Trade-in credit reversed"
       :commission => "Commission returned"
+      :loan_repaid => "Loan repaid"
       :replacement => "Replacement car"
     }
 
     lines.push("{cause} {debt.transfer.from.name} {debt.transfer.to.name} {debt.transfer.amount}")
+  }
+
+  if settlement.loan is some(loan) {
+    lines.push("Loan payoff {loan.payoff}")
+    lines.push("Loan moved {loan.moved}")
+    lines.push("Paid to the lender {loan.paid}")
   }
 
   if settlement.carry is some(carry) {

@@ -464,3 +464,30 @@ test "the debt to the lender counts toward what's too large to add up" {
     == [pays(:seller, :lender, room), pays(:buyer, :seller, room - 19_955)]
   expect returned(financed(Loan { ..loan, quote: room + 0.01 })) fails :too_large
 }
+
+test "a loan that's all moved leaves the lender nothing to be paid, and the same interest" {
+  car = Replacement { price: 25_000, sold_by: :marketplace, moves_loan: true }
+  settlement = returned(financed(), replacement: car)
+  expect settlement.loan == LoanPayoff { payoff: 18_050, moved: 18_050, paid: 0 }
+  expect settlement.debts.map(debt => debt.cause) == [:paid_out(:car), :replacement]
+  expect settlement.balances.lender == 0
+  expect settlement.parts[1] == interest_of(50)
+  expect settlement.carry == Carry { price: 25_000, carried: 19_955, top_up: 5045 }
+  expect settlement.payments == [pays(:buyer, :marketplace, 5045), seller_to_marketplace(19_955)]
+}
+
+test "no more is moved than the replacement's price, and the seller pays the lender the rest" {
+  car = Replacement { price: 12_000, sold_by: :seller, moves_loan: true }
+  settlement = returned(financed(), replacement: car)
+  expect settlement.loan == LoanPayoff { payoff: 18_050, moved: 12_000, paid: 6050 }
+  expect settlement.debts[1..]
+    == [loan_repaid(6050), Debt { cause: :replacement, transfer: pays(:buyer, :seller, 12_000) }]
+  expect settlement.carry == Carry { price: 12_000, carried: 12_000, top_up: 0 }
+  expect settlement.payments == [pays(:seller, :lender, 6050), refund(:seller, 1905)]
+}
+
+test "without a loan, moves_loan has no effect" {
+  car = Replacement { price: 12_000, sold_by: :seller }
+  expect exchanged(plain_deal(), Replacement { ..car, moves_loan: true })
+    == exchanged(plain_deal(), car)
+}

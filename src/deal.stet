@@ -95,8 +95,9 @@ pub type Item = car | trade_in | extra(Text) | fee(Text) | loan_interest
 
 // Another car that the buyer takes in place of a refund.
 pub data Replacement {
-  price: Amount,    // with its own extras and fees
-  sold_by: Trader,  // the marketplace, if it collects for some other seller
+  price: Amount,             // with its own extras and fees
+  sold_by: Trader,           // the marketplace, if it collects for some other seller
+  moves_loan: Bool = false,  // the lender has agreed to move any loan onto this car
 }
 
 pub data Return {

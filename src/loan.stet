@@ -13,7 +13,13 @@ pub data LoanPayoff {
 
 pub fn pay_off(loan: Loan, request: Return) -> LoanPayoff {
   payoff = payoff_on(loan, request.on)
-  LoanPayoff { payoff, moved: 0, paid: payoff }
+  moved: Amount = if request.replacement is some(car) and car.moves_loan {
+    min(payoff, car.price)
+  } else {
+    0
+  }
+
+  LoanPayoff { payoff, moved, paid: payoff - moved }
 }
 
 // What closes the loan on this date. A date before the quote runs out doesn't lower it.

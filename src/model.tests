@@ -2,10 +2,10 @@
 // then makes the settlement's payments. Everyone should be back where they began, except
 // for whoever bears what was used up. The model calls none of the library's helpers.
 import random
-import ./deal { Deal, Extra, Party, Return }
+import ./deal { Deal, Extra, Loan, Party, Return }
 import ./policy { Policy }
 import ./samples { draw_deal, draw_policy, draw_return }
-import ../unwind { settle }
+import ../unwind { Settlement, settle }
 
 fn cents_used(extra: Extra, request: Return) -> Int {
   price = extra.price.units
@@ -23,6 +23,16 @@ fn cents_used(extra: Extra, request: Return) -> Int {
 fn cents_lost(extra: Extra, request: Return) -> Int {
   claims = if extra.cover is :warranty(warranty) { warranty.claims_paid.units } else { 0 }
   max(cents_used(extra, request), claims)
+}
+
+// What the lender's books say that the buyer owes, with interest added a day at a time.
+fn cents_owing(loan: Loan, request: Return) -> Int {
+  var owing = loan.quote.units
+  for day in 1..=request.on.day {
+    if day > loan.quote_good_through.day { owing += loan.per_day.units }
+  }
+
+  owing
 }
 
 // How many cents each party is up, in money and goods, by its name. "gone" has what was used up.
@@ -55,13 +65,24 @@ fn worth_before_settling(policy: Policy, deal: Deal, request: Return) -> Worth {
     }
   }
 
+  // What the lender gets beyond its advance is the price of borrowing, which is used up.
+  if deal.loan is some(loan) {
+    worth.move("lender", "buyer", loan.borrowed.units)
+    worth.move("buyer", "lender", loan.installments_paid.units)
+    worth.move(
+      "lender",
+      "gone",
+      loan.installments_paid.units + cents_owing(loan, request) - loan.borrowed.units,
+    )
+  }
+
   // The trade-in was swapped for its agreed value, which left nobody up or down.
   worth
 }
 
 test "a settlement puts everyone back where they began, apart from what's spent" {
   var rng = random.new(1)
-  for _ in 0..5000 {
+  for _ in 0..10_000 {
     policy = draw_policy(edit rng)
     deal = draw_deal(edit rng)
     request = draw_return(edit rng)
@@ -81,6 +102,11 @@ test "a settlement puts everyone back where they began, apart from what's spent"
       }
     }
 
+    // A loan that's moved is worth as much to the lender as a payment, and the buyer owes it.
+    if deal.loan is some(loan) and request.replacement is some(car) and car.moves_loan {
+      worth.move("buyer", "lender", min(cents_owing(loan, request), car.price.units))
+    }
+
     // With nobody to blame, the buyer pays only for use, and the rest is the risk of selling it.
     if request.reason == "whim" {
       for extra in deal.extras {
@@ -93,5 +119,35 @@ test "a settlement puts everyone back where they began, apart from what's spent"
     for party in Party.all {
       expect worth.of(party.name) == if party.name == loser { -worth.of("gone") } else { 0 }
     }
+  }
+}
+
+// The cents that the payments leave a party with.
+fn cents_paid_to(party: Party, settlement: Settlement) -> Int {
+  var worth = Worth {}
+  for payment in settlement.payments {
+    worth.move(payment.from.name, payment.to.name, payment.amount.units)
+  }
+
+  worth.of(party.name)
+}
+
+test "the buyer of a misdescribed car ends up as well off as one who didn't borrow" {
+  var rng = random.new(3)
+  for _ in 0..5000 {
+    policy = draw_policy(edit rng)
+    deal = draw_deal(edit rng)
+    request = Return { ..draw_return(edit rng), reason: "rust" }
+    loan = deal.loan else continue
+    financed = settle(policy, deal, request)
+    outright = settle(policy, Deal { ..deal, loan: none }, request)
+
+    still_owed = cents_owing(loan, request) - cents_paid_to(:lender, financed)
+    expect loan.borrowed.units
+        - loan.installments_paid.units
+        - still_owed
+        + cents_paid_to(:buyer, financed)
+      == cents_paid_to(:buyer, outright)
+    expect financed.parts[..financed.parts.size - 1] == outright.parts
   }
 }

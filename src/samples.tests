@@ -2,8 +2,8 @@
 import random
 import time
 import ./deal {
-  Cover, Deal, Extra, Fee, FeeStatus, PassedOn, Replacement, Return, Sale, ServicePlan, TradeIn,
-  Trader, Warranty,
+  Cover, Deal, Extra, Fee, FeeStatus, Loan, PassedOn, Replacement, Return, Sale, ServicePlan,
+  TradeIn, Trader, Warranty,
 }
 import ./money { Amount, Money }
 import ./policy { Policy, Rate }
@@ -47,6 +47,18 @@ fn draw_fee(edit rng: random.Rng, name: Str) -> Fee {
   Fee { name, amount, collected_by: draw_trader(edit rng), status }
 }
 
+fn draw_loan(edit rng: random.Rng) -> Loan {
+  quote = draw_cents(edit rng)
+  installments_paid = draw_cents(edit rng)
+  Loan {
+    borrowed: draw_share(edit rng, quote + installments_paid),
+    installments_paid,
+    quote,
+    quote_good_through: january(1 + rng.below(31)),
+    per_day: draw_cents(edit rng),
+  }
+}
+
 pub fn draw_deal(edit rng: random.Rng) -> Deal {
   price = draw_cents(edit rng)
   commission = draw_share(edit rng, price)
@@ -64,11 +76,17 @@ pub fn draw_deal(edit rng: random.Rng) -> Deal {
 
   for n in 0..rng.below(4) { deal.extras.push(draw_extra(edit rng, "Extra {n}")) }
   for n in 0..rng.below(4) { deal.fees.push(draw_fee(edit rng, "Fee {n}")) }
+  if draw_flag(edit rng) { deal.loan = draw_loan(edit rng) }
   deal
 }
 
 pub fn draw_return(edit rng: random.Rng) -> Return {
-  replacement = Replacement { price: draw_cents(edit rng), sold_by: draw_trader(edit rng) }
+  replacement = Replacement {
+    price: draw_cents(edit rng),
+    sold_by: draw_trader(edit rng),
+    moves_loan: draw_flag(edit rng),
+  }
+
   Return {
     on: january(1 + rng.below(31)),
     distance: rng.below(2000),

@@ -82,7 +82,7 @@ fn expected_lines(settlement: Settlement) -> List<Text> {
 
 test "a statement says all that its settlement does, and nothing else" {
   var rng = random.new(2)
-  for _ in 0..1000 {
+  for _ in 0..2000 {
     settlement = settle(draw_policy(edit rng), draw_deal(edit rng), draw_return(edit rng))
     expect plain_lines(statement(settlement)) == expected_lines(settlement)
   }

@@ -73,3 +73,10 @@ sed 's/{"deal": {//; s/changed_mind/rust/' case.json >> warranties.json
 "$PROGRAM" blaming.json warranties.json > out
 test "$(grep -c '^Warranty, claims repaid ' out)" = 200000
 test "$(tail -n 1 out)" = 'The seller pays the marketplace 4,000.00'
+
+# The 200,000 fees again, with a loan whose quote ran out 4 days before the return.
+loan='"borrowed": 8000, "quote": 8020, "quote_good_through": "2027-01-04", "per_day": 2'
+sed "1s/{\"fees\"/{\"loan\": {$loan}, \"fees\"/" large.json > financed.json
+"$PROGRAM" policy.json financed.json > out
+test "$(tail -n 2 out)" = 'The seller pays the lender 8,028.00
+The seller pays the buyer 2,922.00'

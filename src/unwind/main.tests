@@ -6,6 +6,8 @@ const changed_mind_json: [u8] = embed "../../examples/changed-mind.json"
 const changed_mind_statement: [u8] = embed "../../examples/changed-mind.txt"
 const exchange_json: [u8] = embed "../../examples/exchange.json"
 const exchange_statement: [u8] = embed "../../examples/exchange.txt"
+const financed_json: [u8] = embed "../../examples/financed.json"
+const financed_statement: [u8] = embed "../../examples/financed.txt"
 const traded_down_json: [u8] = embed "../../examples/traded-down.json"
 const traded_down_statement: [u8] = embed "../../examples/traded-down.txt"
 const traded_down_settlement: [u8] = embed "../../examples/traded-down.settled.json"
@@ -89,18 +91,21 @@ test "each example prints the statement that's beside it" with scenarios {
   with_tool(() => {
     write_file("changed-mind", changed_mind_json)
     write_file("exchange", exchange_json)
+    write_file("financed", financed_json)
     write_file("traded-down", traded_down_json)
     expect run_command("policy changed-mind")
       == CommandResult { stdout: changed_mind_statement.utf8_lossy() }
     expect run_command("policy exchange")
       == CommandResult { stdout: exchange_statement.utf8_lossy() }
+    expect run_command("policy financed")
+      == CommandResult { stdout: financed_statement.utf8_lossy() }
     expect run_command("policy traded-down")
       == CommandResult { stdout: traded_down_statement.utf8_lossy() }
   })
 }
 
-// Other programs read these names. This example has every field, and every cause of a debt but the
-// one in the next test.
+// Other programs read these names. Apart from a loan's, this example has every field, and every
+// cause of a debt but the one in the next test.
 test "--json prints the whole settlement" with scenarios {
   with_tool(() => {
     expect run_command("--json policy", input: traded_down_json)

@@ -6,7 +6,7 @@ import json { Json }
 import time
 import ./src/deal as deals { Usage }
 import ./src/extras { excess_claims }
-import ./src/ledger as ledgers { Ledger, TooLarge }
+import ./src/ledger as ledgers { Ledger, TooLarge, is_netted }
 import ./src/loan as loans { interest_on, pay_off }
 import ./src/money
 import ./src/parts as deal_parts {
@@ -15,7 +15,8 @@ import ./src/parts as deal_parts {
 import ./src/policy as policies
 import ./src/rules {
   credits, debts_for_parts, debts_of, first_extra, handed_over, is_made_whole, lists_deal,
-  lists_spent, repayment_is_enough, takings, total_repaid, uncovered_claims,
+  lists_spent, loan_interest, loan_moved, loan_payoff, repayment_is_enough, takings, total_repaid,
+  uncovered_claims,
 }
 
 // The types that callers build.
@@ -97,10 +98,15 @@ spec fn is_within_guarantee(policy: Policy, sale: Sale, request: Return) -> Bool
 }
 
 // All the cents that the buyer leaves with, going by the payments and not by the workings.
-spec fn Settlement.buyer_gets(self, deal: Deal, request: Return) -> Int {
+spec fn Settlement.buyer_keeps(self, deal: Deal, request: Return) -> Int {
   @payments.sum(payment => payment.gain(:buyer))
     + total_handed_back(@parts, deal)
     + request.replacement_price()
+}
+
+// The same, with what's paid to the lender on the buyer's behalf.
+spec fn Settlement.buyer_gets(self, deal: Deal, request: Return) -> Int {
+  @buyer_keeps(deal, request) + @payments.sum(payment => payment.gain(:lender))
 }
 
 // Reverses a deal, or says why the policy doesn't allow it.
@@ -111,12 +117,17 @@ pub fn settle(policy: Policy, deal: Deal, request: Return) -> Settlement fails R
   spec is_misdescribed = policy.reasons.get(request.reason) == :misdescribed
   spec bearer = if is_misdescribed { deal.sale.described_by.party } else { Party.buyer }
   spec days = time.days_between(deal.sale.delivered_on, request.on)
+  spec payoff = loan_payoff(deal, request)
+  spec moved = loan_moved(deal, request)
+  spec put_in = deal.cost() + loan_interest(deal, request)
 
   // Only the guarantee refuses a return, unless its amounts are near the most that Money holds.
   claim if succeeds { is_covered }
   claim if is_covered
       and 2 * (deal.cost() + deal.trade_in_value() + request.replacement_price())
           + total_repaid(deal.extras, bearer)
+          + payoff
+          + loan_interest(deal, request)
         <= Int.max_value() {
     succeeds
   }
@@ -140,7 +151,11 @@ pub fn settle(policy: Policy, deal: Deal, request: Return) -> Settlement fails R
   }
 
   claim if succeeds {
-    result.balances.buyer + result.balances.seller + result.balances.marketplace == 0
+    result.balances.buyer
+        + result.balances.seller
+        + result.balances.marketplace
+        + (result.balances.lender else 0)
+      == 0
   }
 
   // Callers read these fields, so this claim doesn't go through `of`, which the code uses too.
@@ -149,24 +164,58 @@ pub fn settle(policy: Policy, deal: Deal, request: Return) -> Settlement fails R
       and result.balances.seller.units == result.payments.sum(payment => payment.gain(:seller))
       and result.balances.marketplace.units
         == result.payments.sum(payment => payment.gain(:marketplace))
+      and (result.balances.lender else 0).units
+        == result.payments.sum(payment => payment.gain(:lender))
   }
 
-  // Money only moves from a party that owes overall to one that's owed.
+  // Once the lender is paid, money only moves from a party that owes overall to one that's owed.
+  claim if succeeds { is_netted(result.payments, result.balances) }
+
+  // A loan's figures are given exactly when there's a loan, and are true.
   claim if succeeds {
-    result.payments.size <= 2 and every payment in result.payments {
-      payment.amount > 0 and result.balances.of(payment.from) < 0 < result.balances.of(payment.to)
+    (result.loan is none) == (deal.loan is none)
+      and (result.balances.lender is none) == (deal.loan is none)
+  }
+
+  claim if succeeds and result.loan is some(closed) {
+    closed.payoff.units == payoff
+      and closed.moved.units == moved
+      and closed.paid.units == payoff - moved
+      and closed.moved.units <= request.replacement_price()
+  }
+
+  // The lender gets the whole payoff, less only what's moved, in one payment from the seller.
+  claim if succeeds and payoff > moved {
+    result.payments.first() is some(first)
+      and first.from == :seller
+      and first.to == :lender
+      and first.amount.units == payoff - moved
+  }
+
+  claim if succeeds {
+    every at, payment in result.payments {
+      if at > 0 or payoff == moved { payment.from != :lender and payment.to != :lender }
     }
   }
 
   // The parts are the deal's own, and each thing that's handed back goes to its first owner.
-  claim if succeeds { lists_deal(result.parts, deal, request.replacement) }
+  claim if succeeds {
+    lists_deal(result.parts, deal, loan_interest(deal, request), request.replacement)
+  }
+
   claim if succeeds {
     lists_spent(result.parts, policy, deal, days, request.distance)
   }
 
   // The workings give each debt its true cause, parties and amount.
   claim if succeeds {
-    result.debts == debts_of(result.parts, result.spent_borne_by, deal, request.replacement)
+    result.debts == debts_of(
+      result.parts,
+      result.spent_borne_by,
+      deal,
+      result.loan?.paid else 0,
+      request.replacement,
+    )
   }
 
   // The buyer gets the trade-in or its agreed value, and never both.
@@ -177,13 +226,24 @@ pub fn settle(policy: Policy, deal: Deal, request: Return) -> Settlement fails R
     every part in result.parts { part.is_accounted_for() }
   }
 
-  claim if succeeds { 0 <= result.buyer_gets(deal, request) <= deal.cost() }
+  claim if succeeds { 0 <= result.buyer_gets(deal, request) <= put_in }
   claim if succeeds and not is_misdescribed {
-    result.buyer_gets(deal, request) == deal.cost() - total_spent(result.parts)
+    result.buyer_gets(deal, request) == put_in - total_spent(result.parts)
   }
 
   // The buyer of a misdescribed car loses nothing.
-  claim if succeeds and is_misdescribed { result.buyer_gets(deal, request) == deal.cost() }
+  claim if succeeds and is_misdescribed { result.buyer_gets(deal, request) == put_in }
+
+  // Nor does borrowing cost that buyer anything. With the advance, and less the installments and
+  // what's still owed, they leave with the deal's cost, as a buyer who didn't borrow does.
+  claim if succeeds and is_misdescribed and deal.loan is some(terms) {
+    still_owed = payoff - result.payments.sum(payment => payment.gain(:lender))
+    result.buyer_keeps(deal, request)
+        + terms.borrowed.units
+        - terms.installments_paid.units
+        - still_owed
+      == deal.cost()
+  }
 
   // The settlement names the party that bears what's spent.
   claim if succeeds { result.spent_borne_by == bearer }
@@ -220,13 +280,13 @@ pub fn settle(policy: Policy, deal: Deal, request: Return) -> Settlement fails R
     }
   }
 
-  // A replacement is paid for by the whole of the buyer's balance before any top-up.
+  // A replacement is paid for by all of the buyer's balance, after the loan, before any top-up.
   claim if succeeds { result.carry?.price == request.replacement?.price }
   claim if succeeds and result.carry is some(carry) {
     carry.carried + carry.top_up == carry.price
       and carry.carried.units == min(
         carry.price.units,
-        result.buyer_gets(deal, request) - total_handed_back(result.parts, deal),
+        result.buyer_keeps(deal, request) - total_handed_back(result.parts, deal),
       )
   }
 
@@ -243,7 +303,7 @@ pub fn settle(policy: Policy, deal: Deal, request: Return) -> Settlement fails R
       is_made_whole(extra, parts[first_extra(deal) + at], ledger.debts)
     }
   } by {
-    repayment_is_enough(parts, deal, request.replacement, at)
+    repayment_is_enough(parts, deal, loan?.paid else 0, request.replacement, at)
   }
 
   Settlement {
@@ -306,14 +366,19 @@ fn post_debts(
   replacement: Replacement?,
 ) -> Ledger {
   spec owed = owed_to_buyer(parts, spent_borne_by)
-  spec owing = deal.trade_in_value() + (if replacement is some(car) { car.price.units } else { 0 })
+  spec to_lender = loan?.paid else 0
+  spec owing = deal.trade_in_value()
+    + to_lender.units
+    + (if replacement is some(car) { car.price.units } else { 0 })
   spec repaid = total_repaid(deal.extras, spent_borne_by)
 
   proved require parts.size >= first_extra(deal) + deal.extras.size
+  proved require spent_borne_by != :lender and every part in parts { part.is_repaid_by_trader() }
   claim fails == (owed + owing + repaid + deal.sale.commission.units > Int.max_value())
   claim if succeeds { result.balances.buyer.units == owed - owing }
+  claim if succeeds { result.balances.lender == loan?.paid }
   claim if succeeds {
-    result.debts == debts_of(parts, spent_borne_by, deal, replacement)
+    result.debts == debts_of(parts, spent_borne_by, deal, to_lender, replacement)
   }
 
   claim if succeeds {
@@ -326,6 +391,7 @@ fn post_debts(
   var ledger = Ledger(has_lender: loan is not none)
   for at, part in parts {
     invariant ledger.balances.buyer.units == owed_to_buyer(parts[..at], spent_borne_by)
+    invariant ledger.balances.lender == if loan is none { none } else { 0 }
     invariant ledger.turnover.units
       == ledger.balances.buyer.units + total_repaid(extras_before(deal, at), spent_borne_by)
     invariant ledger.debts == debts_for_parts(parts, at, spent_borne_by, deal)

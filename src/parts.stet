@@ -21,6 +21,11 @@ pub spec fn Part.is_accounted_for(self) -> Bool {
   @paid_out.units + @spent.units == if @handed_back_to == :buyer { 0 } else { @value.units }
 }
 
+// Only a trader ever pays a part out.
+pub spec fn Part.is_repaid_by_trader(self) -> Bool {
+  @holder is :seller | :marketplace or @paid_out == 0
+}
+
 // The seller gets the car back, and repays its price less the wear.
 fn car_part(policy: Policy, sale: Sale, usage: Usage) -> Part {
   spent = policy.distance_charge(usage.distance, sale.price)
@@ -111,13 +116,17 @@ pub fn split(
   interest: Amount?,
   replacement: Replacement?,
 ) -> List<Part> {
-  claim lists_deal(result, deal, replacement)
+  spec interest_cents = if interest is some(amount) { amount.units } else { 0 }
+
+  proved require (interest is none) == (deal.loan is none)
+  claim lists_deal(result, deal, interest_cents, replacement)
+  claim every part in result { part.is_repaid_by_trader() }
   claim lists_spent(result, policy, deal, usage.days, usage.distance)
   claim every part in result { part.is_accounted_for() }
   claim if deal.trade_in is some(trade_in) { returns_once(result, trade_in) }
   claim total_handed_back(result, deal) + total_paid_out(result) + total_spent(result)
-    == deal.cost() + deal.trade_in_value()
-  claim 0 <= total_spent(result) <= deal.cost()
+    == deal.cost() + interest_cents + deal.trade_in_value()
+  claim 0 <= total_spent(result) <= deal.cost() + interest_cents
   claim every trader: Trader {
     paid_out_by(trader, result) + handed_over(trader, deal, replacement)
       == takings(trader, policy, deal, usage.days, usage.distance)

@@ -1,19 +1,26 @@
 // What a settlement has to say, in the terms that the claims on `settle` use. These functions
 // repeat some of the code's arithmetic on purpose. If they called that code, one slip would change
 // both.
-import ./deal { Deal, Extra, Fee, Party, Replacement, Sale, TradeIn, Trader }
+import time
+import ./deal { Deal, Extra, Fee, Party, Replacement, Return, Sale, TradeIn, Trader }
 import ./ledger { Cause, Debt, Transfer }
 import ./money { Amount, Money }
 import ./parts { Part }
 import ./policy { Policy }
 
 // Each part of the deal is listed once and in order, and nothing else is.
-pub spec fn lists_deal(parts: [Part], deal: Deal, replacement: Replacement?) -> Bool {
-  parts.size == first_fee(deal) + deal.fees.size
+pub spec fn lists_deal(
+  parts: [Part],
+  deal: Deal,
+  interest: Int,
+  replacement: Replacement?,
+) -> Bool {
+  parts.size == part_count(deal)
     and is_car(parts[0], deal.sale)
     and (if deal.trade_in is some(trade_in) { is_trade_in(parts[1], trade_in, replacement) })
     and (every at, extra in deal.extras { is_extra(parts[first_extra(deal) + at], extra) })
     and (every at, fee in deal.fees { is_fee(parts[first_fee(deal) + at], fee) })
+    and (if deal.loan is not none { is_interest(parts[parts.size - 1], interest) })
 }
 
 // The positions of those parts, which follow the car and any trade-in.
@@ -22,6 +29,10 @@ pub spec fn first_extra(deal: Deal) -> Int {
 }
 
 spec fn first_fee(deal: Deal) -> Int { first_extra(deal) + deal.extras.size }
+
+spec fn part_count(deal: Deal) -> Int {
+  first_fee(deal) + deal.fees.size + (if deal.loan is none { 0 } else { 1 })
+}
 
 // The car goes back to the seller, whoever described it.
 spec fn is_car(part: Part, sale: Sale) -> Bool {
@@ -61,6 +72,34 @@ spec fn is_fee(part: Part, fee: Fee) -> Bool {
     and part.handed_back_to is none
 }
 
+spec fn is_interest(part: Part, interest: Int) -> Bool {
+  part.item == :loan_interest
+    and part.value.units == interest
+    and part.holder == :lender
+    and part.handed_back_to is none
+    and part.spent == part.value
+}
+
+// These three are in cents, and are 0 if there's no loan.
+pub spec fn loan_payoff(deal: Deal, request: Return) -> Int {
+  loan = deal.loan else return 0
+  days_late = time.days_between(loan.quote_good_through, request.on)
+  loan.quote.units + (if days_late > 0 { loan.per_day.units * days_late } else { 0 })
+}
+
+pub spec fn loan_interest(deal: Deal, request: Return) -> Int {
+  loan = deal.loan else return 0
+  loan_payoff(deal, request) + loan.installments_paid.units - loan.borrowed.units
+}
+
+pub spec fn loan_moved(deal: Deal, request: Return) -> Int {
+  if request.replacement?.moves_loan == true {
+    min(loan_payoff(deal, request), request.replacement_price())
+  } else {
+    0
+  }
+}
+
 // What's listed as spent is what was used up, after this many days and this much distance.
 pub spec fn lists_spent(
   parts: [Part],
@@ -69,7 +108,7 @@ pub spec fn lists_spent(
   days: Int,
   distance: Int,
 ) -> Bool {
-  parts.size == first_fee(deal) + deal.fees.size
+  parts.size == part_count(deal)
     and parts[0].spent.units == car_spent(policy, deal.sale, distance)
     and (if deal.trade_in is not none { parts[1].spent == 0 })
     and (every at, extra in deal.extras {
@@ -171,6 +210,7 @@ pub spec fn debts_of(
   parts: [Part],
   spent_borne_by: Party,
   deal: Deal,
+  to_lender: Amount,
   replacement: Replacement?,
 ) -> [Debt] {
   for_trade_in = if deal.trade_in is some(trade_in) {
@@ -188,6 +228,7 @@ pub spec fn debts_of(
   debts_for_parts(parts, parts.size, spent_borne_by, deal)
     + for_trade_in
     + debt(:commission, :marketplace, :seller, deal.sale.commission)
+    + debt(:loan_repaid, :buyer, :lender, to_lender)
     + for_replacement
 }
 
@@ -249,7 +290,13 @@ spec fn repayment(extra: Extra, spent_borne_by: Party) -> Int {
 }
 
 // A warranty whose claims are beyond its price has nothing paid out, so its repayment is enough.
-pub proof fn repayment_is_enough(parts: [Part], deal: Deal, replacement: Replacement?, at: Int) {
+pub proof fn repayment_is_enough(
+  parts: [Part],
+  deal: Deal,
+  to_lender: Amount,
+  replacement: Replacement?,
+  at: Int,
+) {
   require 0 <= at < deal.extras.size and first_extra(deal) + at < parts.size
 
   spec extra = deal.extras[at]
@@ -258,7 +305,7 @@ pub proof fn repayment_is_enough(parts: [Part], deal: Deal, replacement: Replace
   claim if extra.sold_by != to_blame
       and part.item == :extra(extra.name)
       and part.paid_out.units <= max(extra.price.units - claims_paid(extra), 0) {
-    is_made_whole(extra, part, debts_of(parts, to_blame.party, deal, replacement))
+    is_made_whole(extra, part, debts_of(parts, to_blame.party, deal, to_lender, replacement))
   }
 
   prove every owed in debt_for_claims(extra, to_blame.party) {

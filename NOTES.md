@@ -31,14 +31,12 @@ In these rules, a loan's interest counts as something that the buyer put in, and
 - The marketplace gives up its commission on every return, whoever is to blame.
 - The deal is taken to have been paid in full, with whoever took the trade-in paying its agreed value toward the buyer's bill.
 - A gain or a loss on reselling the trade-in stays with whoever resold it.
-- A loan may be for more than the deal cost. It's bad input if its quote and installments add up to less than was borrowed.
-- The payoff is the quote, plus `per_day` for each day from `quote_good_through` to the return. An earlier return doesn't lower it. The quote may have any date, even one before the delivery.
-- The interest is the payoff plus the installments, less what was borrowed. It's the last part listed, even at zero, and the lender holds it.
-- With `moves_loan`, the smaller of the payoff and the replacement's price is moved. The buyer goes on owing that outside the settlement, and the interest is the same. Without a loan, `moves_loan` has no effect.
-- The buyer owes the lender the rest of the payoff. That debt is listed after the commission's place and before the replacement's.
-- The seller's payment to the lender is listed first, and is made even if the seller is owed money overall or the refund doesn't cover it. A buyer who's short pays a trader, and never the lender.
-- The balance that's carried into a replacement is the buyer's after the debt to the lender, and may be negative.
-- A loan's payoff and interest count among the amounts that can be too large to add up.
+- A loan may be for more than the deal cost. Its quote may have any date, even one before the delivery.
+- The interest is listed even at zero, and the lender holds it. Moving the loan doesn't change it.
+- Without a loan, `moves_loan` has no effect.
+- The debt to the lender is listed after the commission's place and before the replacement's.
+- The seller's payment to the lender is made even if the seller is owed money overall or the refund doesn't cover it. A buyer who's short pays a trader, and never the lender.
+- The debt to the lender may make the balance that's carried into a replacement negative.
 - The statement prints every name whole. A line whose label is over 80 characters isn't lined up with the others.
 - The statement labels a fee by its name, even if that's "Car", "Trade-in" or "Loan interest". The JSON tells them apart.
 - `--help` exits with 101 if its output can't be written.

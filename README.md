@@ -1,6 +1,6 @@
 # Used Car Deal Unwound
 
-A Stet library that reverses a used car sale, and a command that drives it. Given a marketplace's policy, a deal and its return, it decides which parts are handed back, paid out or spent. Then it nets what the buyer, the seller and the marketplace owe each other into at most two payments, carrying the buyer's balance into a replacement car if there is one.
+A Stet library that reverses a used car sale, and a command that drives it. Given a marketplace's policy, a deal and its return, it decides which parts are handed back, paid out or spent. Then it nets what the buyer, the seller and the marketplace owe each other into at most two payments, carrying the buyer's balance into a replacement car if there is one. If the buyer borrowed for the car, one more payment closes the loan.
 
 | Part | Handed back | Paid out | Spent |
 |-|-|-|-|
@@ -9,10 +9,19 @@ A Stet library that reverses a used car sale, and a command that drives it. Give
 | Warranty | | its price, less what's spent | the larger of its shares of time and distance used, plus claims paid |
 | Service plan | | its price, less what's spent | the share of its visits used |
 | Fee | | what its collector still holds or can recover | the rest |
+| Loan interest | | | all of it: the payoff plus the installments paid, less what was borrowed |
 
 The buyer bears what's spent, unless the policy blames the return on a misdescribed car. Then whoever described the car does. A fee's collector reclaims the recoverable part from the registry, outside the settlement.
 
 If one of the seller and the marketplace misdescribed the car and the other sold a warranty, the first also repays the second for the claims paid beyond that warranty's price. The statement calls that debt "NAME, claims repaid", and its cause in the JSON is `{"claims_repaid": {"extra": "NAME"}}`.
+
+## A loan
+
+A deal may have one `loan`, as in [this example](examples/financed.json). Its payoff is the lender's `quote`, plus `per_day` for each day from `quote_good_through` to the return. An earlier return doesn't lower it.
+
+If a replacement has `moves_loan`, the smaller of the payoff and that car's price is moved onto it, and the buyer goes on owing that outside the settlement. The buyer owes the lender the rest ("Loan, repaid", or `loan_repaid` in the JSON). The seller pays that debt, since it needs the lien released, and the other three parties are netted with that payment counted.
+
+With a loan, the JSON's balances have `lender`, and the settlement has `loan`, with `payoff`, `moved` and `paid`. The [statement](examples/financed.txt) shows those three in a table.
 
 ## The command
 
@@ -61,37 +70,43 @@ fn main() {
 These hold for every call of `settle`. The claims are at the top of that function, in [unwind.stet](unwind.stet), and most of their terms are in [src/rules.stet](src/rules.stet).
 
 **Which returns are settled**
-- A return is refused if it's outside the guarantee or the policy doesn't list its reason. Any other is settled, as long as its amounts, with any claims that are repaid, total under 46 quadrillion. Beyond that it may be refused as too large.
+- A return is refused if it's outside the guarantee or the policy doesn't list its reason. Any other is settled, as long as its amounts, with any claims that are repaid and any loan's payoff and interest, total under 46 quadrillion. Beyond that it may be refused as too large.
 - A refusal for the reason, the date or the distance is true, and so are the figures in it.
 - It never crashes on an overflow or any other panic.
 
 **What becomes of each part**
-- Each part of the deal is listed once, with the deal's own value and holder, and nothing else is listed. The car goes back to the seller, whoever described it.
+- Each part of the deal is listed once, with the deal's own value and holder, and nothing else is listed but a loan's interest, which comes last. The car goes back to the seller, whoever described it.
 - The buyer gets the trade-in or its full agreed value, never both and never neither. It's handed back exactly when it wasn't resold and its holder isn't selling the replacement. A marketplace that only collects for the replacement's seller counts as selling it.
 - What's spent of each part is what the table above says, rounded down to the cent, and never more than the part cost.
 
 **Who ends up with what**
-- The buyer of a misdescribed car leaves with exactly what they put in, counting payments, a trade-in that's handed back and any replacement car. Any other buyer leaves with that less what's spent. No buyer leaves with more than they put in, or loses more than that.
+- The buyer of a misdescribed car leaves with exactly what they put in. That counts a loan's interest as put in, and payments, a trade-in that's handed back, any replacement car and the payment to the lender as got back. Any other buyer leaves with that less what's spent. No buyer leaves with more than they put in, or loses more than that.
 - The seller and the marketplace each end up where they were before the sale, counting every warranty claim that they paid, with two exceptions. Whoever misdescribed the car is down by all that's spent, and by all claims beyond a warranty's price. If nobody is to blame, such claims stay with whoever sold the warranty.
 - If the other party misdescribed the car, nobody is out of pocket on any one warranty that they sold.
 - The settlement names the party that bears what's spent.
-- Each debt is listed with its true cause, parties and amount. Each party's payments come to exactly its debts, and the three balances add up to zero.
-- There are at most two payments, each from a party that owes overall to one that's owed.
-- The buyer's whole balance goes toward a replacement, up to its price, before any top-up is asked for.
+- Each debt is listed with its true cause, parties and amount. Each party's payments come to exactly its debts, and all the balances add up to zero.
+- There are at most two payments besides the lender's. With that one counted, each is from a party that still owes to one that's still owed.
+- The buyer's whole balance, after the debt to the lender, goes toward a replacement, up to its price, before any top-up is asked for.
+
+**A loan**
+- The payoff and what's moved are as described above, and what's moved is never more than the replacement's price.
+- The lender gets the whole payoff, less only what's moved, in one payment from the seller, which is listed first. If that comes to nothing, there's no such payment. The lender is in no other payment.
+- If the car was misdescribed, having borrowed costs the buyer nothing. Counting the advance, the installments and what's still owed, they leave with the deal's cost, as a buyer who didn't borrow does.
+- A settlement has a loan's figures and a lender's balance exactly when the deal has a loan.
 
 ## Where the proofs stop
 - They start at the values that `settle` is given, and end at the one that it returns. They can't tell whether the facts are true, or whether a deal was already settled by an earlier call.
-- "Where they were" goes by the deal's figures. The returned car counts at its price less the distance charge, a trade-in at its agreed value even if it was resold for something else, and a fee's recoverable part as already recovered.
-- The claims count days with the same standard function as the code. Tests try the guarantee's last day across a leap day.
+- "Where they were" goes by the deal's figures. The returned car counts at its price less the distance charge, a trade-in at its agreed value even if it was resold for something else, and a fee's recoverable part as already recovered. Interest that a moved loan earns after the return isn't counted.
+- The claims count days with the same standard function as the code. Tests try the guarantee's last day and a loan's daily interest across a leap day.
 
 ## What's only tested
 - Reading JSON: which fields are required, and that misspelled fields and impossible values are refused.
-- The printed statement. The three in examples/ are compared whole, and 1,000 random ones are checked against their settlements, word by word. A long name is printed whole, and leaves the other lines alone.
-- The `--json` answer. Two are compared whole, and [one of them](examples/traded-down.settled.json) has every field. The cause of a repayment of claims is checked in a third.
+- The printed statement. The four in examples/ are compared whole, and 2,000 random ones are checked against their settlements, word by word. A long name is printed whole, and leaves the other lines alone.
+- The `--json` answer. Three are compared whole. [One of them](examples/traded-down.settled.json) has every field but a loan's, and another has those. The cause of a repayment of claims is checked in a fourth.
 - That another project can add the library. A script builds the example above in one.
 - The wording of refusals, and the exit codes 0 to 3. Lost output is tried with a closed pipe and, where the system has /dev/full, a full disk.
 
-A model that follows the money also checks 5,000 random deals, independently of the claims.
+A model that follows the money also checks 10,000 random deals, about half of them with a loan, independently of the claims.
 
 ## What's checked at run time
-Amounts aren't negative, dates exist, and no share is larger than its whole. The command checks that as it reads its input, and exits with 2. A Stet caller that builds such a value panics there, before `settle` is called.
+Amounts aren't negative, dates exist, no share is larger than its whole, and a loan's quote and installments cover what was borrowed. The command checks that as it reads its input, and exits with 2. A Stet caller that builds such a value panics there, before `settle` is called.

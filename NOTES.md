@@ -1,7 +1,7 @@
 # Notes
 
 ## Open questions about the spec
-None.
+- **Should the lender's payment go through the marketplace too?** With `through_marketplace`, "every payment is to or from the marketplace", but rule 10 has the seller pay the lender, and the setting's ticket doesn't mention loans. Rule 10 is kept: the seller still pays the lender directly, and the other payments go through the marketplace with that one counted. To have the marketplace pay the lender, rule 10 would have to change.
 
 ## Rules that must always hold
 1. I get back my trade-in or its agreed value: never both, and never neither.
@@ -15,6 +15,8 @@ None.
 9. A repayment of claims never changes what the buyer gets or owes overall.
 10. The lender gets the whole payoff, less only what's moved, in one payment from the seller. What's moved is never more than the replacement's price.
 11. If the car was misdescribed, having borrowed for it costs me nothing.
+12. With `through_marketplace` on, the buyer and the seller never pay each other.
+13. That setting never changes what any of us pays or gets overall.
 
 In these rules, a loan's interest counts as something that the buyer put in, and the payment to the lender as something that the buyer got.
 
@@ -37,6 +39,9 @@ In these rules, a loan's interest counts as something that the buyer put in, and
 - The debt to the lender is listed after the commission's place and before the replacement's.
 - The seller's payment to the lender is made even if the seller is owed money overall or the refund doesn't cover it. A buyer who's short pays a trader, and never the lender.
 - The debt to the lender may make the balance that's carried into a replacement negative.
+- With `through_marketplace`, the buyer and the seller each settle their whole balance with the marketplace, even if its own balance is zero. Only the payments change.
+- The setting is true or false, and false if it's left out. Any other value is bad input, even `null`.
+- With it on, any payment to the lender is still listed first. Payments to the marketplace follow, and then those from it. Where two go the same way, the buyer's comes first.
 - The statement prints every name whole. A line whose label is over 80 characters isn't lined up with the others.
 - The statement labels a fee by its name, even if that's "Car", "Trade-in" or "Loan interest". The JSON tells them apart.
 - `--help` exits with 101 if its output can't be written.

@@ -107,21 +107,34 @@ pub spec fn is_netted(payments: [Transfer], balances: Balances) -> Bool {
 }
 
 // The payments that clear every balance.
-pub fn Ledger.payments(self) -> List<Transfer> {
+pub fn Ledger.payments(self, through_marketplace: Bool = false) -> List<Transfer> {
   claim never panics
   claim every party: Party {
     result.sum(payment => payment.gain(party)) == @balances.of(party).units
   }
 
-  claim is_netted(result, @balances)
+  claim if not through_marketplace { is_netted(result, @balances) }
 
   // The seller pays the lender whatever its own balance, since it needs the lien released.
   to_lender = @balances.of(:lender)
   rest = Balances { ..@balances, seller: @balances.seller + to_lender, lender: none }
   payment_of(to_lender, :seller, :lender)
-    + rest.payment_between(:buyer, :seller)
-    + rest.payment_between(:buyer, :marketplace)
-    + rest.payment_between(:seller, :marketplace)
+    + if through_marketplace { rest.marketplace_payments() } else { rest.direct_payments() }
+}
+
+// The marketplace collects before it pays. That clears its own balance too, since the three add up
+// to zero.
+fn Balances.marketplace_payments(self) -> List<Transfer> {
+  payment_of(-@buyer, :buyer, :marketplace)
+    + payment_of(-@seller, :seller, :marketplace)
+    + payment_of(@buyer, :marketplace, :buyer)
+    + payment_of(@seller, :marketplace, :seller)
+}
+
+fn Balances.direct_payments(self) -> List<Transfer> {
+  @payment_between(:buyer, :seller)
+    + @payment_between(:buyer, :marketplace)
+    + @payment_between(:seller, :marketplace)
 }
 
 // Among three parties there's only one debtor or only one creditor, so the smaller of two opposite

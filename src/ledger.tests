@@ -63,3 +63,30 @@ test "the payment to the lender doesn't count toward what's too large a second t
     Transfer { from: :buyer, to: :seller, amount },
   ]
 }
+
+test "a marketplace that handles the money collects before it pays, even with no balance" {
+  (from, to) = each((Party.buyer, Party.seller), (Party.seller, Party.buyer))
+  amount = each(0.01, Money.units(Int.max_value()))
+  expect ledger_of([Transfer { from, to, amount }]).payments(through_marketplace: true)
+    == [Transfer { from, to: :marketplace, amount }, Transfer { from: :marketplace, to, amount }]
+}
+
+test "of two payments to the marketplace, or two from it, the buyer's comes first" {
+  collected = [
+    Transfer { from: :buyer, to: :marketplace, amount: 5 },
+    Transfer { from: :seller, to: :marketplace, amount: 30 },
+  ]
+  expect ledger_of(collected.reversed()).payments(through_marketplace: true) == collected
+
+  paid = collected.map(payment => Transfer { ..payment, from: payment.to, to: payment.from })
+  expect ledger_of(paid.reversed()).payments(through_marketplace: true) == paid
+}
+
+test "the lender's payment doesn't go through the marketplace, but the seller's recovery does" {
+  ledger = ledger_of([Transfer { from: :buyer, to: :lender, amount: 100 }])
+  expect ledger.payments(through_marketplace: true) == [
+    Transfer { from: :seller, to: :lender, amount: 100 },
+    Transfer { from: :buyer, to: :marketplace, amount: 100 },
+    Transfer { from: :marketplace, to: :seller, amount: 100 },
+  ]
+}

@@ -169,7 +169,9 @@ pub fn settle(policy: Policy, deal: Deal, request: Return) -> Settlement fails R
   }
 
   // Once the lender is paid, money only moves from a party that owes overall to one that's owed.
-  claim if succeeds { is_netted(result.payments, result.balances) }
+  claim if succeeds and not policy.through_marketplace {
+    is_netted(result.payments, result.balances)
+  }
 
   // A loan's figures are given exactly when there's a loan, and are true.
   claim if succeeds {
@@ -311,7 +313,7 @@ pub fn settle(policy: Policy, deal: Deal, request: Return) -> Settlement fails R
     spent_borne_by,
     debts: ledger.debts,
     balances: ledger.balances,
-    payments: ledger.payments(),
+    payments: ledger.payments(policy.through_marketplace),
     loan,
     carry: request.replacement.map(car => carry_into(car, ledger.balances.buyer)),
   }

@@ -491,3 +491,88 @@ test "without a loan, moves_loan has no effect" {
   expect exchanged(plain_deal(), Replacement { ..car, moves_loan: true })
     == exchanged(plain_deal(), car)
 }
+
+fn commissioned(commission: Amount = 600) -> Deal {
+  var deal = plain_deal()
+  deal.sale.commission = commission
+  deal
+}
+
+// The same as `returned`, but the marketplace handles the money.
+fn routed(
+  deal: Deal,
+  reason: Str = "changed_mind",
+  replacement: Replacement? = none,
+) -> Settlement {
+  request = Return { on: days_after_delivery(10), distance: 350, reason, replacement }
+  settle(Policy { ..sample_policy(), through_marketplace: true }, deal, request)
+}
+
+test "a marketplace that handles the money makes the buyer's two refunds one" {
+  direct = returned(commissioned())
+  expect direct.balances == Balances { buyer: 19_955, seller: -19_355, marketplace: -600 }
+  expect direct.payments == [refund(:seller, 19_355), refund(:marketplace, 600)]
+  expect routed(commissioned()) == Settlement {
+    ..direct,
+    payments: [seller_to_marketplace(19_355), refund(:marketplace, 19_955)],
+  }
+}
+
+test "the marketplace collects and pays even if its own balance is zero" {
+  settlement = routed(commissioned(0))
+  expect settlement.balances.marketplace == 0
+  expect settlement.payments == [seller_to_marketplace(19_955), refund(:marketplace, 19_955)]
+}
+
+test "a marketplace that misdescribed the car adds the waiver to what it passes on" {
+  var deal = commissioned()
+  deal.sale.described_by = :marketplace
+  expect routed(deal, "hidden_damage").payments
+    == [seller_to_marketplace(19_355), refund(:marketplace, 20_000)]
+}
+
+test "the marketplace collects from both for a replacement of its own" {
+  car = Replacement { price: 25_000, sold_by: :marketplace }
+  settlement = routed(commissioned(), replacement: car)
+  expect settlement.carry == Carry { price: 25_000, carried: 19_955, top_up: 5045 }
+  expect settlement.payments == [pays(:buyer, :marketplace, 5045), seller_to_marketplace(19_355)]
+}
+
+test "a top-up for the seller's replacement goes through the marketplace" {
+  car = Replacement { price: 25_000, sold_by: :seller }
+  expect routed(commissioned(), replacement: car).payments
+    == [pays(:buyer, :marketplace, 5045), pays(:marketplace, :seller, 5645)]
+}
+
+test "a marketplace that owes both pays the buyer first" {
+  car = Replacement { price: 19_500, sold_by: :seller }
+  expect routed(commissioned(), replacement: car).payments
+    == [refund(:marketplace, 455), pays(:marketplace, :seller, 145)]
+}
+
+test "a payment of nothing to or from the marketplace isn't listed" {
+  car = Replacement { price: 19_955, sold_by: :seller }
+  expect routed(commissioned(), replacement: car).payments == [pays(:marketplace, :seller, 600)]
+  expect routed(commissioned(0), replacement: car).payments == []
+}
+
+test "the seller still pays the lender, and settles what's left with the marketplace" {
+  expect routed(Deal { ..commissioned(), loan: sample_loan() }).payments
+    == [pays(:seller, :lender, 18_050), seller_to_marketplace(1305), refund(:marketplace, 1905)]
+}
+
+test "a seller that pays the lender all that it owes, or more, pays the marketplace nothing" {
+  deal = Deal { ..commissioned(), loan: Loan { ..sample_loan(), quote: 19_355 } }
+  expect routed(deal).payments == [pays(:seller, :lender, 19_355), refund(:marketplace, 600)]
+  expect routed(Deal { ..deal, loan: Loan { ..sample_loan(), quote: 22_060 } }).payments == [
+    pays(:seller, :lender, 22_060),
+    pays(:buyer, :marketplace, 2105),
+    pays(:marketplace, :seller, 2705),
+  ]
+}
+
+test "if a loan is all moved, every payment goes through the marketplace" {
+  car = Replacement { price: 25_000, sold_by: :seller, moves_loan: true }
+  expect routed(financed(), replacement: car).payments
+    == [pays(:buyer, :marketplace, 5045), pays(:marketplace, :seller, 5045)]
+}

@@ -16,6 +16,7 @@ pub data Policy {
   free_distance: Count,
   distance_rate: Rate,  // for the distance beyond what's free
   reasons: Map<Text, Blame>,
+  through_marketplace: Bool = false,  // the buyer and the seller never pay each other
 }
 
 pub Policy is Json

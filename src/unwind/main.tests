@@ -354,3 +354,63 @@ test "--json has the lender's balance and the loan's payoff" with scenarios {
         + `"loan":{"payoff":18050.00,"moved":0.00,"paid":18050.00}}`
   })
 }
+
+const commissioned_case =
+  `{"deal":{"sale":{"price":20000,"commission":600,"delivered_on":"2027-01-04",`
+    + `"described_by":"seller"}},`
+    + `"return":{"on":"2027-01-14","distance":350,"reason":"changed_mind"}}`
+
+// Runs a case with the policy's `through_marketplace` set to this JSON.
+fn run_with_setting(
+  value: Str,
+  input: Str = commissioned_case,
+  arguments: Str = "routing",
+) -> CommandResult {
+  var policy = parsed(policy_json)
+  expect policy.put_at(["through_marketplace"], parsed(value))
+  write_file("routing", policy.json())
+  run_command(arguments, input: input)
+}
+
+test "through_marketplace changes only the payments, and is off by default" with scenarios {
+  direct = "The seller pays the buyer 19,355.00\nThe marketplace pays the buyer 600.00\n"
+  routed = "The seller pays the marketplace 19,355.00\nThe marketplace pays the buyer 19,955.00\n"
+  with_tool(() => {
+    usual = run_command("policy", input: commissioned_case)
+    expect usual.stdout.ends_with("\n\n{direct}")
+    expect run_with_setting("false") == usual
+    expect run_with_setting("true")
+      == CommandResult { stdout: usual.stdout.replace(direct, routed) }
+  })
+}
+
+test "--json lists payments through the marketplace as it does any others" with scenarios {
+  with_tool(() => {
+    output = run_with_setting("true", arguments: "--json routing").stdout
+    expect output.words()
+      .list()
+      .join("")
+      .ends_with(
+        `"balances":{"buyer":19955.00,"seller":-19355.00,"marketplace":-600.00},`
+          + `"payments":[{"from":"seller","to":"marketplace","amount":19355.00},`
+          + `{"from":"marketplace","to":"buyer","amount":19955.00}]}`
+      )
+  })
+}
+
+test "a statement says so when no money goes through the marketplace" with scenarios {
+  even_swap = commissioned_case
+    .replace(`"commission":600,`, "")
+    .replace(`"reason"`, `"replacement":{"price":19955,"sold_by":"seller"},"reason"`)
+  with_tool(() => {
+    expect run_with_setting("true", even_swap).stdout.ends_with("\n\nNobody has to pay anything.\n")
+  })
+}
+
+test "through_marketplace can only be true or false" with scenarios {
+  value = each(`"yes"`, `"true"`, "1", "0", "null", "[]")
+  problem = if value == "null" { "is null" } else { "must be true or false" }
+  with_tool(() => {
+    expect run_with_setting(value) == bad_field("through_marketplace", problem)
+  })
+}

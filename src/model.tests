@@ -5,7 +5,7 @@ import random
 import ./deal { Deal, Extra, Loan, Party, Return }
 import ./policy { Policy }
 import ./samples { draw_deal, draw_policy, draw_return }
-import ../unwind { Settlement, settle }
+import ../unwind { Money, Settlement, Transfer, settle }
 
 fn cents_used(extra: Extra, request: Return) -> Int {
   price = extra.price.units
@@ -81,9 +81,10 @@ fn worth_before_settling(policy: Policy, deal: Deal, request: Return) -> Worth {
 }
 
 test "a settlement puts everyone back where they began, apart from what's spent" {
+  through_marketplace = each(false, true)
   var rng = random.new(1)
   for _ in 0..10_000 {
-    policy = draw_policy(edit rng)
+    policy = Policy { ..draw_policy(edit rng), through_marketplace }
     deal = draw_deal(edit rng)
     request = draw_return(edit rng)
     settlement = settle(policy, deal, request)
@@ -149,5 +150,42 @@ test "the buyer of a misdescribed car ends up as well off as one who didn't borr
         + cents_paid_to(:buyer, financed)
       == cents_paid_to(:buyer, outright)
     expect financed.parts[..financed.parts.size - 1] == outright.parts
+  }
+}
+
+// Turns a settlement's direct payments into ones that the marketplace handles. The lender's stays.
+fn rerouted(direct: [Transfer]) -> List<Transfer> {
+  var worth = Worth {}
+  for payment in direct {
+    if payment.to != :lender {
+      worth.move(payment.from.name, payment.to.name, payment.amount.units)
+    }
+  }
+
+  var collected = List<Transfer>(), paid = List<Transfer>()
+  for party in [Party.buyer, Party.seller] {
+    cents = worth.of(party.name)
+    amount = Money.units(cents.abs())
+    if cents < 0 {
+      collected.push(Transfer { from: party, to: :marketplace, amount })
+    }
+
+    if cents > 0 {
+      paid.push(Transfer { from: :marketplace, to: party, amount })
+    }
+  }
+
+  direct.filter(payment => payment.to == :lender) + collected + paid
+}
+
+test "a marketplace that handles the money changes the payments' route, and nothing else" {
+  var rng = random.new(4)
+  for _ in 0..10_000 {
+    policy = draw_policy(edit rng)
+    deal = draw_deal(edit rng)
+    request = draw_return(edit rng)
+    direct = settle(policy, deal, request)
+    expect settle(Policy { ..policy, through_marketplace: true }, deal, request)
+      == Settlement { ..direct, payments: rerouted(direct.payments) }
   }
 }

@@ -80,3 +80,10 @@ sed "1s/{\"fees\"/{\"loan\": {$loan}, \"fees\"/" large.json > financed.json
 "$PROGRAM" policy.json financed.json > out
 test "$(tail -n 2 out)" = 'The seller pays the lender 8,028.00
 The seller pays the buyer 2,922.00'
+
+# The same deal, with a marketplace that handles the money.
+sed 's/^{/{"through_marketplace": true, /' policy.json > routing.json
+"$PROGRAM" routing.json financed.json > out
+test "$(tail -n 3 out)" = 'The seller pays the lender 8,028.00
+The seller pays the marketplace 2,922.00
+The marketplace pays the buyer 2,922.00'

@@ -6,7 +6,7 @@ import json { Json }
 import time
 import ./src/deal as deals { Usage }
 import ./src/extras { excess_claims }
-import ./src/ledger as ledgers { Ledger, TooLarge, is_netted }
+import ./src/ledger as ledgers { Ledger, TooLarge, is_netted, is_routed }
 import ./src/loan as loans { interest_on, pay_off }
 import ./src/money
 import ./src/parts as deal_parts {
@@ -173,6 +173,14 @@ pub fn settle(policy: Policy, deal: Deal, request: Return) -> Settlement fails R
     is_netted(result.payments, result.balances)
   }
 
+  // Or else the buyer and the seller each settle what's left with the marketplace, in one payment.
+  claim if succeeds and policy.through_marketplace { is_routed(result.payments, result.balances) }
+
+  // Then neither of them ever has to chase the other for money.
+  claim if succeeds and policy.through_marketplace {
+    every payment in result.payments { payment.gain(:buyer) == 0 or payment.gain(:seller) == 0 }
+  }
+
   // A loan's figures are given exactly when there's a loan, and are true.
   claim if succeeds {
     (result.loan is none) == (deal.loan is none)
@@ -317,6 +325,23 @@ pub fn settle(policy: Policy, deal: Deal, request: Return) -> Settlement fails R
     loan,
     carry: request.replacement.map(car => carry_into(car, ledger.balances.buyer)),
   }
+}
+
+// Sending the money through the marketplace changes only the payments, and never what they come to
+// for any party. Nor does it change whether a return is settled.
+pub proof fn only_the_route_changes(policy: Policy, deal: Deal, request: Return) {
+  spec off = Policy { ..policy, through_marketplace: false }
+  spec on = Policy { ..policy, through_marketplace: true }
+
+  claim if settle(off, deal, request) returns direct and settle(on, deal, request) returns routed {
+    routed == Settlement { ..direct, payments: routed.payments } and every party: Party {
+      routed.payments.sum(payment => payment.gain(party))
+        == direct.payments.sum(payment => payment.gain(party))
+    }
+  }
+
+  claim if settle(off, deal, request) returns _ and settle(on, deal, request) fails _ { false }
+  claim if settle(on, deal, request) returns _ and settle(off, deal, request) fails _ { false }
 }
 
 // A reason that the policy doesn't list is refused, so that a slip can't cost the buyer a waiver.

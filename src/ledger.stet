@@ -106,6 +106,33 @@ pub spec fn is_netted(payments: [Transfer], balances: Balances) -> Bool {
   }
 }
 
+// Any payment to the lender is the first, and the seller makes it. At most two others follow, in
+// their turns, each for all that the buyer or the seller then owes or is owed.
+pub spec fn is_routed(payments: [Transfer], balances: Balances) -> Bool {
+  first = if balances.of(:lender) == 0 { 0 } else { 1 }
+  payments.size <= first + 2 and every at, payment in payments {
+    party = if payment.to == :marketplace { payment.from } else { payment.to }
+    payment.amount > 0
+      and if at < first {
+        payment.from == :seller and payment.to == :lender and payment.amount == balances.of(:lender)
+      } else {
+        payment.turn() > (if at == first { 0 } else { payments[at - 1].turn() })
+          and payment.gain(party) == balances.after_lender(party)
+      }
+  }
+}
+
+// Where a payment through the marketplace is listed. Any other has 0.
+spec fn Transfer.turn(self) -> Int {
+  match (@from, @to) {
+    (:buyer, :marketplace) => 1
+    (:seller, :marketplace) => 2
+    (:marketplace, :buyer) => 3
+    (:marketplace, :seller) => 4
+    else => 0
+  }
+}
+
 // The payments that clear every balance.
 pub fn Ledger.payments(self, through_marketplace: Bool = false) -> List<Transfer> {
   claim never panics
@@ -113,7 +140,11 @@ pub fn Ledger.payments(self, through_marketplace: Bool = false) -> List<Transfer
     result.sum(payment => payment.gain(party)) == @balances.of(party).units
   }
 
-  claim if not through_marketplace { is_netted(result, @balances) }
+  claim if through_marketplace {
+    is_routed(result, @balances)
+  } else {
+    is_netted(result, @balances)
+  }
 
   // The seller pays the lender whatever its own balance, since it needs the lien released.
   to_lender = @balances.of(:lender)

@@ -39,9 +39,7 @@ In these rules, a loan's interest counts as something that the buyer put in, and
 - The debt to the lender is listed after the commission's place and before the replacement's.
 - The seller's payment to the lender is made even if the seller is owed money overall or the refund doesn't cover it. A buyer who's short pays a trader, and never the lender.
 - The debt to the lender may make the balance that's carried into a replacement negative.
-- With `through_marketplace`, the buyer and the seller each settle their whole balance with the marketplace, even if its own balance is zero. Only the payments change.
-- The setting is true or false, and false if it's left out. Any other value is bad input, even `null`.
-- With it on, any payment to the lender is still listed first. Payments to the marketplace follow, and then those from it. Where two go the same way, the buyer's comes first.
+- `through_marketplace` can't be `null`. Like any value but true or false, that's bad input.
 - The statement prints every name whole. A line whose label is over 80 characters isn't lined up with the others.
 - The statement labels a fee by its name, even if that's "Car", "Trade-in" or "Loan interest". The JSON tells them apart.
 - `--help` exits with 101 if its output can't be written.

@@ -23,6 +23,17 @@ If a replacement has `moves_loan`, the smaller of the payoff and that car's pric
 
 With a loan, the JSON's balances have `lender`, and the settlement has `loan`, with `payoff`, `moved` and `paid`. The [statement](examples/financed.txt) shows those three in a table.
 
+## Through the marketplace
+
+A policy may have `through_marketplace`, which is true or false, and false if it's left out. When it's true, the buyer and the seller never pay each other. Each pays the marketplace what it owes overall, or is paid by the marketplace what it's owed. So the marketplace may both collect and pay, even when its own balance is zero. The first example below would then end:
+
+    The seller pays the marketplace 19,700.00
+    The marketplace pays the buyer 21,723.50
+
+Payments to the marketplace are listed before those from it. Where two go the same way, the buyer's comes first. Only the payments change: the parts, the debts, the balances and what's carried into a replacement stay as they are.
+
+A loan is the one exception. The seller still pays the lender directly, and that payment is still listed first. The seller then settles with the marketplace with that payment counted.
+
 ## The command
 
     stet build src/unwind/main.stet -o tmp/unwind
@@ -67,7 +78,7 @@ fn main() {
 
 ## What's proved
 
-These hold for every call of `settle`. The claims are at the top of that function, in [unwind.stet](unwind.stet), and most of their terms are in [src/rules.stet](src/rules.stet).
+These hold for every call of `settle`. The claims are at the top of that function and in the proof that follows it, in [unwind.stet](unwind.stet), and most of their terms are in [src/rules.stet](src/rules.stet).
 
 **Which returns are settled**
 - A return is refused if it's outside the guarantee or the policy doesn't list its reason. Any other is settled, as long as its amounts, with any claims that are repaid and any loan's payoff and interest, total under 46 quadrillion. Beyond that it may be refused as too large.
@@ -85,7 +96,7 @@ These hold for every call of `settle`. The claims are at the top of that functio
 - If the other party misdescribed the car, nobody is out of pocket on any one warranty that they sold.
 - The settlement names the party that bears what's spent.
 - Each debt is listed with its true cause, parties and amount. Each party's payments come to exactly its debts, and all the balances add up to zero.
-- There are at most two payments besides the lender's. With that one counted, each is from a party that still owes to one that's still owed.
+- There are at most two payments besides the lender's. Unless they go through the marketplace, each is from a party that still owes to one that's still owed, with the lender's payment counted.
 - The buyer's whole balance, after the debt to the lender, goes toward a replacement, up to its price, before any top-up is asked for.
 
 **A loan**
@@ -94,19 +105,24 @@ These hold for every call of `settle`. The claims are at the top of that functio
 - If the car was misdescribed, having borrowed costs the buyer nothing. Counting the advance, the installments and what's still owed, they leave with the deal's cost, as a buyer who didn't borrow does.
 - A settlement has a loan's figures and a lender's balance exactly when the deal has a loan.
 
+**Through the marketplace**
+- With the setting on, the buyer and the seller never pay each other.
+- Every payment but the lender's is then between the marketplace and one of those two, for all that they still owe or are owed, and in the order described above. A payment of nothing isn't listed.
+- The setting never changes what any party pays or gets overall, whether a return is settled, or anything in a settlement but its payments.
+
 ## Where the proofs stop
 - They start at the values that `settle` is given, and end at the one that it returns. They can't tell whether the facts are true, or whether a deal was already settled by an earlier call.
 - "Where they were" goes by the deal's figures. The returned car counts at its price less the distance charge, a trade-in at its agreed value even if it was resold for something else, and a fee's recoverable part as already recovered. Interest that a moved loan earns after the return isn't counted.
 - The claims count days with the same standard function as the code. Tests try the guarantee's last day and a loan's daily interest across a leap day.
 
 ## What's only tested
-- Reading JSON: which fields are required, and that misspelled fields and impossible values are refused.
+- Reading JSON: which fields are required, that `through_marketplace` is off unless it's given, and that misspelled fields and impossible values are refused.
 - The printed statement. The four in examples/ are compared whole, and 2,000 random ones are checked against their settlements, word by word. A long name is printed whole, and leaves the other lines alone.
-- The `--json` answer. Three are compared whole. [One of them](examples/traded-down.settled.json) has every field but a loan's, and another has those. The cause of a repayment of claims is checked in a fourth.
+- The `--json` answer. Three are compared whole. [One of them](examples/traded-down.settled.json) has every field but a loan's, and another has those. The cause of a repayment of claims is checked in a fourth, and payments through the marketplace in a fifth.
 - That another project can add the library. A script builds the example above in one.
 - The wording of refusals, and the exit codes 0 to 3. Lost output is tried with a closed pipe and, where the system has /dev/full, a full disk.
 
-A model that follows the money also checks 10,000 random deals, about half of them with a loan, independently of the claims.
+A model that follows the money also checks 10,000 random deals, about half of them with a loan, independently of the claims. It settles each both directly and through the marketplace.
 
 ## What's checked at run time
 Amounts aren't negative, dates exist, no share is larger than its whole, and a loan's quote and installments cover what was borrowed. The command checks that as it reads its input, and exits with 2. A Stet caller that builds such a value panics there, before `settle` is called.

@@ -81,9 +81,9 @@ fn main() {
 These hold for every call of `settle`. The claims are at the top of that function and in the proof that follows it, in [unwind.stet](unwind.stet), and most of their terms are in [src/rules.stet](src/rules.stet).
 
 **Which returns are settled**
-- A return is refused if it's outside the guarantee or the policy doesn't list its reason. Any other is settled, as long as its amounts, with any claims that are repaid and any loan's payoff and interest, total under 46 quadrillion. Beyond that it may be refused as too large.
+- A return is refused if it's outside the guarantee or the policy doesn't list its reason. Any other is settled, unless its amounts total 46 quadrillion or more, when it may be refused as too large. That total includes repaid claims and a loan's payoff and interest.
 - A refusal for the reason, the date or the distance is true, and so are the figures in it.
-- It never crashes on an overflow or any other panic.
+- `settle` never crashes on an overflow or any other panic.
 
 **What becomes of each part**
 - Each part of the deal is listed once, with the deal's own value and holder, and nothing else is listed but a loan's interest, which comes last. The car goes back to the seller, whoever described it.
@@ -91,32 +91,32 @@ These hold for every call of `settle`. The claims are at the top of that functio
 - What's spent of each part is what the table above says, rounded down to the cent, and never more than the part cost.
 
 **Who ends up with what**
-- The buyer of a misdescribed car leaves with exactly what they put in. That counts a loan's interest as put in, and payments, a trade-in that's handed back, any replacement car and the payment to the lender as got back. Any other buyer leaves with that less what's spent. No buyer leaves with more than they put in, or loses more than that.
+- The buyer of a misdescribed car gets back exactly what they put in: the cost of the car, the extras and the fees, plus a loan's interest. Any other buyer gets that less what's spent, which is never less than nothing. It may come as money, the trade-in, a replacement car or a payment to their lender.
 - The seller and the marketplace each end up where they were before the sale, counting every warranty claim that they paid, with two exceptions. Whoever misdescribed the car is down by all that's spent, and by all claims beyond a warranty's price. If nobody is to blame, such claims stay with whoever sold the warranty.
 - If the other party misdescribed the car, nobody is out of pocket on any one warranty that they sold.
 - The settlement names the party that bears what's spent.
-- Each debt is listed with its true cause, parties and amount. Each party's payments come to exactly its debts, and all the balances add up to zero.
-- There are at most two payments besides the lender's. Unless they go through the marketplace, each is from a party that still owes to one that's still owed, with the lender's payment counted.
+- Each debt is listed with its true cause, parties and amount. Overall, each party pays or gets exactly what its debts come to, and all the balances add up to zero.
+- There are at most two payments besides the lender's. With `through_marketplace` off, each is from a party that still owes money, once the lender is paid, to one that's still owed.
 - The buyer's whole balance, after the debt to the lender, goes toward a replacement, up to its price, before any top-up is asked for.
 
 **A loan**
 - The payoff and what's moved are as described above, and what's moved is never more than the replacement's price.
 - The lender gets the whole payoff, less only what's moved, in one payment from the seller, which is listed first. If that comes to nothing, there's no such payment. The lender is in no other payment.
-- If the car was misdescribed, having borrowed costs the buyer nothing. Counting the advance, the installments and what's still owed, they leave with the deal's cost, as a buyer who didn't borrow does.
+- If the car was misdescribed, having borrowed costs the buyer nothing up to the return: they end up as well off as a buyer who didn't borrow. Interest that a moved loan earns after that is theirs to pay.
 - A settlement has a loan's figures and a lender's balance exactly when the deal has a loan.
 
 **Through the marketplace**
-- With the setting on, the buyer and the seller never pay each other.
-- Every payment but the lender's is then between the marketplace and one of those two, for all that they still owe or are owed, and in the order described above. A payment of nothing isn't listed.
-- The setting never changes what any party pays or gets overall, whether a return is settled, or anything in a settlement but its payments.
+- With `through_marketplace` on, the buyer and the seller never pay each other.
+- The seller still pays any lender directly. Then the buyer and the seller each settle all that's left in one payment to or from the marketplace, in the order described above. A payment of nothing isn't listed.
+- The setting changes only the payments. It never changes what any party pays or gets overall, or whether a return is settled.
 
 ## Where the proofs stop
-- They start at the values that `settle` is given, and end at the one that it returns. They can't tell whether the facts are true, or whether a deal was already settled by an earlier call.
-- "Where they were" goes by the deal's figures. The returned car counts at its price less the distance charge, a trade-in at its agreed value even if it was resold for something else, and a fee's recoverable part as already recovered. Interest that a moved loan earns after the return isn't counted.
+- They start at the values that `settle` is given, and end at the one that it returns. They take the deal to have been paid in full, and can't tell whether the facts are true, or whether a deal was already settled by an earlier call.
+- "Where they were" goes by the deal's figures. The returned car counts at its price less the distance charge, a trade-in at its agreed value even if it was resold for something else, and a fee's recoverable part as already recovered. The used share of a warranty or a service plan counts as a cost to whoever sold it, even if no claim was paid.
 - The claims count days with the same standard function as the code. Tests try the guarantee's last day and a loan's daily interest across a leap day.
 
 ## What's only tested
-- Reading JSON: which fields are required, that `through_marketplace` is off unless it's given, and that misspelled fields and impossible values are refused.
+- The command's reading of JSON: which fields are required, that `through_marketplace` is off unless it's given, and that misspelled fields and impossible values are refused. A Stet caller should use `json.decode_strict`, as the command does, since `json.decode` drops a misspelled field.
 - The printed statement. The four in examples/ are compared whole, and 2,000 random ones are checked against their settlements, word by word. A long name is printed whole, and leaves the other lines alone.
 - The `--json` answer. Three are compared whole. [One of them](examples/traded-down.settled.json) has every field but a loan's, and another has those. The cause of a repayment of claims is checked in a fourth, and payments through the marketplace in a fifth.
 - That another project can add the library. A script builds the example above in one.
@@ -125,4 +125,4 @@ These hold for every call of `settle`. The claims are at the top of that functio
 A model that follows the money also checks 10,000 random deals, about half of them with a loan, independently of the claims. It settles each both directly and through the marketplace.
 
 ## What's checked at run time
-Amounts aren't negative, dates exist, no share is larger than its whole, and a loan's quote and installments cover what was borrowed. The command checks that as it reads its input, and exits with 2. A Stet caller that builds such a value panics there, before `settle` is called.
+Amounts aren't negative, and dates exist. A commission is at most the car's price, the visits used are at most the plan's, and what's recoverable is at most the fee. A loan's quote and installments cover what was borrowed. The command checks all that as it reads its input, and exits with 2. A Stet caller that builds such a value panics there, before `settle` is called.

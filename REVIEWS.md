@@ -20,3 +20,23 @@ These follow the written rules, but could hurt a user. The figures are for the c
 5. **A policy that leaves out `max_distance` has no limit on distance**, though every other limit is required. A return for `hidden_damage` after a distance of 40,000 is then refunded in full. Should having no limit take an explicit `null`?
 
 Gaps that the owner settled in earlier tickets aren't listed again, such as a deal being settled twice, or the guarantee's limits applying to a misdescribed car.
+
+## 2027-01-09, a second look at the same code (c59133f)
+**No bug found.** This review looked where the one above didn't.
+
+### What was tried
+- The tickets' promises that old answers don't change. Builds from before `through_marketplace`, loans and repaid claims printed the same bytes as today's, in both forms, for 3,000, 1,517 and 1,345 random deals that don't use those features.
+- The 3,000 deals again, changing one thing at a time. What the buyer ends up with never rose with days or distance, and never fell when the car was misdescribed. It didn't depend on who described the car, the commission, a replacement, a moved loan or a resold trade-in. Reversing the extras and fees changed no payment.
+- A replacement that's returned in its turn, with the loan that was moved onto it.
+- 1,033 inputs with one field left out, reordered or of the wrong type. Also amounts as people write them (`"20,000"`, `"$20000"`), other forms of date, and a reason listed twice. Each was read rightly or refused.
+- Every Unicode character in a name, empty names, and names that look like payments. None added a line or changed a figure. 80 MB of emoji names took 1.9 s.
+- Mistakes in the arguments, closed standard streams, and the command's own JSON piped back into it.
+- A caller in another project, with extreme counts and dates. Its policy, deal and return came back from JSON unchanged, and the command gave the same settlement for them.
+
+### For the owner to decide
+These follow the written rules too, and continue the list above, with the same car, policy and loan.
+
+6. **An installment that's paid after the quote was given is paid to the lender twice.** Nothing says when the installments were paid, and neither README.md nor the `Loan` type says that the quote has to be newer than all of them. With the loan, `installments_paid` of 400 and a return on 2027-01-24, the lender is paid 18,092.50, and the 400.00 is counted in "Loan interest" of 492.50. The buyer gets 1,862.50, where a fresh quote of 17,692.50 gives 2,262.50. At worst the buyer has repaid it all. With installments of 18,050 and `hidden_damage`, the "interest" is 18,100.00, and the seller pays 37,500.00 in all, in place of 19,450.00, with no warning. Should a loan say what's been paid since the quote?
+7. **A buyer who hasn't paid in full is refunded in full.** A deal can't say that some of its price is still unpaid, as when the car was delivered against a deposit of 2,000. That buyer gets 19,955.00, and the statement doesn't say that it assumes full payment. README.md and NOTES.md do.
+8. **A warranty's seller can gain from the other's misdescription.** The marketplace sells a warranty for 1,000, for 90 days or a distance of 3,000, and pays no claims. On a return for `hidden_damage`, it keeps 116.66, which the seller makes good to the buyer. Rule 7's "where they were before the sale" holds only because the used share counts as a cost, as README.md says. The other way round, a visit under a free service plan is repaid by nobody, though a claim under a free warranty is.
+9. **A lender's daily interest can't have a fraction of a cent**, though the rate for distance can. A `per_day` of 4.2466 is bad input, so staff have to round it. Rounded down, it would pay the lender less than closes the loan.

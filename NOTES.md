@@ -1,7 +1,7 @@
 # Notes
 
 ## Open questions about the spec
-- **Should the lender's payment go through the marketplace too?** With `through_marketplace`, "every payment is to or from the marketplace", but rule 10 has the seller pay the lender, and the setting's ticket doesn't mention loans. Rule 10 is kept: the seller still pays the lender directly, and the other payments go through the marketplace with that one counted. To have the marketplace pay the lender, rule 10 would have to change.
+None.
 
 ## Rules that must always hold
 1. I get back my trade-in or its agreed value: never both, and never neither.
@@ -39,6 +39,7 @@ In these rules, a loan's interest counts as something that the buyer put in, and
 - The debt to the lender is listed after the commission's place and before the replacement's.
 - The seller's payment to the lender is made even if the seller is owed money overall or the refund doesn't cover it. A buyer who's short pays a trader, and never the lender.
 - The debt to the lender may make the balance that's carried into a replacement negative.
+- With `through_marketplace` on, the seller still pays the lender directly, since it needs the lien released. The other payments go through the marketplace with that one counted.
 - `through_marketplace` can't be `null`. Like any value but true or false, that's bad input.
 - The statement prints every name whole. A line whose label is over 80 characters isn't lined up with the others.
 - The statement labels a fee by its name, even if that's "Car", "Trade-in" or "Loan interest". The JSON tells them apart.

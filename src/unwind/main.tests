@@ -414,3 +414,56 @@ test "through_marketplace can only be true or false" with scenarios {
     expect run_with_setting(value) == bad_field("through_marketplace", problem)
   })
 }
+
+// A financed deal with a commission, whose car comes back ten days after its quote ran out. Each
+// change sets the field at a dotted path to other JSON.
+fn late_case(changes: [(Str, Str)]) -> Text {
+  var case = parsed(financed_case)
+  expect case.put_at(["deal", "sale", "commission"], parsed("600"))
+  expect case.put_at(["return", "on"], parsed(`"2027-01-24"`))
+  for (path, value) in changes { expect case.put_at(path.split('.').list(), parsed(value)) }
+  case.json()
+}
+
+fn run_late(changes: [(Str, Str)]) -> CommandResult {
+  run_command("policy", input: late_case(changes))
+}
+
+fn installments(paid: Str, since_quote: Str) -> List<(Str, Str)> {
+  [("deal.loan.installments_paid", paid), ("deal.loan.paid_since_quote", since_quote)]
+}
+
+// A statement's lines without their padding.
+fn lines_of(outcome: CommandResult) -> List<Text> {
+  expect outcome.exit_code == 0 and outcome.stderr == ""
+  outcome.stdout.lines().map(line => line.words().list().join(" "))
+}
+
+fn expect_loan(outcome: CommandResult, payoff: Str, interest: Str) {
+  expect lines_of(outcome).has("Loan payoff {payoff}")
+  expect lines_of(outcome).has("Loan interest {interest} 0.00 {interest}")
+}
+
+fn payments_of(outcome: CommandResult) -> List<Text> {
+  lines_of(outcome).filter(line => line.contains(" pays "))
+}
+
+test "an installment that was paid since the quote comes off the payoff" with scenarios {
+  with_tool(() => {
+    outcome = run_late(installments("400", "400"))
+    expect_loan(outcome, payoff: "17,692.50", interest: "92.50")
+    expect payments_of(outcome) == [
+      "The seller pays the lender 17,692.50",
+      "The seller pays the buyer 1,662.50",
+      "The marketplace pays the buyer 600.00",
+    ]
+  })
+}
+
+test "a loan with installments has to say how much was paid since the quote" with scenarios {
+  with_tool(() => {
+    needed = bad_field("deal.loan", "paid_since_quote is needed if any installments were paid")
+    expect run_late([("deal.loan.installments_paid", each("400", "0.01"))]) == needed
+    expect run_late(installments("400", "null")) == needed
+  })
+}

@@ -14,9 +14,9 @@ import ./src/parts as deal_parts {
 }
 import ./src/policy as policies
 import ./src/rules {
-  credits, debts_for_parts, debts_of, first_extra, handed_over, is_made_whole, lists_deal,
-  lists_spent, loan_interest, loan_moved, loan_payoff, repayment_is_enough, takings, total_repaid,
-  uncovered_claims,
+  credits, debts_for_parts, debts_of, differs_by_installment, first_extra, handed_over,
+  is_made_whole, lists_deal, lists_spent, loan_interest, loan_moved, loan_payoff,
+  repayment_is_enough, takings, total_repaid, uncovered_claims,
 }
 
 // The types that callers build.
@@ -107,6 +107,11 @@ spec fn Settlement.buyer_keeps(self, deal: Deal, request: Return) -> Int {
 // The same, with what's paid to the lender on the buyer's behalf.
 spec fn Settlement.buyer_gets(self, deal: Deal, request: Return) -> Int {
   @buyer_keeps(deal, request) + @payments.sum(payment => payment.gain(:lender))
+}
+
+// The cents that the lender gets, as a payment or as a loan on the replacement.
+spec fn Settlement.lender_gets(self) -> Int {
+  @payments.sum(payment => payment.gain(:lender)) + (@loan?.moved.units else 0)
 }
 
 // Reverses a deal, or says why the policy doesn't allow it.
@@ -342,6 +347,26 @@ pub proof fn only_the_route_changes(policy: Policy, deal: Deal, request: Return)
 
   claim if settle(off, deal, request) returns _ and settle(on, deal, request) fails _ { false }
   claim if settle(on, deal, request) returns _ and settle(off, deal, request) fails _ { false }
+}
+
+// If the buyer pays another installment after the quote, the settlement gives the lender exactly
+// that much less, and the interest, which is the last part, stays as it was.
+pub proof fn an_installment_counts_once(
+  policy: Policy,
+  unpaid: Deal,
+  paid: Deal,
+  request: Return,
+  installment: Amount,
+) {
+  require unpaid.loan is some(before)
+    and paid.loan is some(after)
+    and differs_by_installment(before, after, installment)
+
+  claim if settle(policy, unpaid, request) returns without
+      and settle(policy, paid, request) returns settlement {
+    settlement.lender_gets() == without.lender_gets() - installment.units
+      and settlement.parts.last()?.value == without.parts.last()?.value
+  }
 }
 
 // A reason that the policy doesn't list is refused, so that a slip can't cost the buyer a waiver.

@@ -64,9 +64,10 @@ pub fn FeeStatus.recoverable(self, amount: Amount) -> Amount {
 
 // What the buyer borrowed for the car, which the lender has a lien on.
 pub data Loan {
-  borrowed: Amount,               // may be more than the deal cost
-  installments_paid: Amount = 0,  // all that the buyer has paid the lender since
-  quote: Amount,                  // what closes the loan, up to and including the next date
+  borrowed: Amount,                  // may be more than the deal cost
+  installments_paid: Amount = 0,     // all that the buyer has paid the lender since
+  paid_since_quote: Amount? = none,  // the part of that which the quote doesn't count yet
+  quote: Amount,                     // what closes the loan, up to and including the next date
   quote_good_through: time.Date,
   per_day: Amount,  // what's added for each day after that
 }

@@ -25,14 +25,15 @@ fn cents_lost(extra: Extra, request: Return) -> Int {
   max(cents_used(extra, request), claims)
 }
 
-// What the lender's books say that the buyer owes, with interest added a day at a time.
+// What the lender's books say that the buyer owes, with interest added a day at a time. They
+// have every installment, even one that came after the quote.
 fn cents_owing(loan: Loan, request: Return) -> Int {
   var owing = loan.quote.units
   for day in 1..=request.on.day {
     if day > loan.quote_good_through.day { owing += loan.per_day.units }
   }
 
-  owing
+  owing - (loan.paid_since_quote?.units else 0)
 }
 
 // How many cents each party is up, in money and goods, by its name. "gone" has what was used up.

@@ -2,7 +2,7 @@
 // repeat some of the code's arithmetic on purpose. If they called that code, one slip would change
 // both.
 import time
-import ./deal { Deal, Extra, Fee, Party, Replacement, Return, Sale, TradeIn, Trader }
+import ./deal { Deal, Extra, Fee, Loan, Party, Replacement, Return, Sale, TradeIn, Trader }
 import ./ledger { Cause, Debt, Transfer }
 import ./money { Amount, Money }
 import ./parts { Part }
@@ -98,6 +98,20 @@ pub spec fn loan_moved(deal: Deal, request: Return) -> Int {
   } else {
     0
   }
+}
+
+// `after` is the same loan with the same quote, once the buyer has paid one more installment.
+pub spec fn differs_by_installment(before: Loan, after: Loan, installment: Amount) -> Bool {
+  after.installments_paid.units == before.installments_paid.units + installment.units
+    and cents_since_quote(after) == cents_since_quote(before) + installment.units
+    and after.borrowed == before.borrowed
+    and after.quote == before.quote
+    and after.quote_good_through == before.quote_good_through
+    and after.per_day == before.per_day
+}
+
+spec fn cents_since_quote(loan: Loan) -> Int {
+  if loan.paid_since_quote is some(amount) { amount.units } else { 0 }
 }
 
 // What's listed as spent is what was used up, after this many days and this much distance.

@@ -50,9 +50,15 @@ fn draw_fee(edit rng: random.Rng, name: Str) -> Fee {
 fn draw_loan(edit rng: random.Rng) -> Loan {
   quote = draw_cents(edit rng)
   installments_paid = draw_cents(edit rng)
+  paid_since_quote = draw_share(edit rng, min(installments_paid, quote))
   Loan {
-    borrowed: draw_share(edit rng, quote + installments_paid),
+    borrowed: draw_share(edit rng, quote + installments_paid - paid_since_quote),
     installments_paid,
+    paid_since_quote: if installments_paid == 0 and draw_flag(edit rng) {
+      none
+    } else {
+      paid_since_quote
+    },
     quote,
     quote_good_through: january(1 + rng.below(31)),
     per_day: draw_cents(edit rng),

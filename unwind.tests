@@ -359,7 +359,7 @@ test "interest grows for each day after the quote runs out, and an earlier retur
 }
 
 test "installments count toward the interest, which is listed even at zero" {
-  loan = Loan { ..sample_loan(), installments_paid: 400, quote: 17_750 }
+  loan = Loan { ..sample_loan(), installments_paid: 400, paid_since_quote: 0, quote: 17_750 }
   expect returned(financed(loan)).parts[1] == interest_of(150)
   expect returned(financed(Loan { ..loan, quote: 17_600 })).parts[1] == interest_of(0)
 }
@@ -371,7 +371,7 @@ test "a payoff or interest can be too large to add up, but the guarantee is look
   expect returned(financed(costly), days: each(11, 30)) fails :too_large
   expect returned(financed(costly), days: 31) fails :too_late(31, 30)
 
-  overpaid = Loan { ..sample_loan(), installments_paid: most - 50 }
+  overpaid = Loan { ..sample_loan(), installments_paid: most - 50, paid_since_quote: 0 }
   expect returned(financed(overpaid)).parts[1] == interest_of(most)
   expect returned(financed(Loan { ..overpaid, quote: 18_050.01 })) fails :too_large
 }
@@ -411,6 +411,7 @@ test "the lender isn't paid the installments again" {
   expect returned(financed(Loan {
     ..sample_loan(),
     installments_paid: 400,
+    paid_since_quote: 0,
     quote: 17_750,
   })).payments == [pays(:seller, :lender, 17_750), refund(:seller, 2205)]
 }
@@ -450,7 +451,8 @@ test "a loan for more than the refund carries a debt, and a seller that's owed s
 }
 
 test "a loan that's already repaid leaves no debt, and its interest can still be waived" {
-  deal = financed(Loan { ..sample_loan(), installments_paid: 18_020, quote: 0 })
+  deal =
+    financed(Loan { ..sample_loan(), installments_paid: 18_020, paid_since_quote: 0, quote: 0 })
   settlement = returned(deal, "hidden_damage")
   expect settlement.debts.all(debt => debt.cause != :loan_repaid)
   expect settlement.balances.lender == 0

@@ -67,12 +67,20 @@ pub data Loan {
   borrowed: Amount,                  // may be more than the deal cost
   installments_paid: Amount = 0,     // all that the buyer has paid the lender since
   paid_since_quote: Amount? = none,  // the part of that which the quote doesn't count yet
-  quote: Amount,                     // what closes the loan, up to and including the next date
+  quote: Amount,                     // what would close the loan, up to and including the next date
   quote_good_through: time.Date,
   per_day: Amount,  // what's added for each day after that
 }
+  // The last condition implies the first, which is there for its plainer message.
   where quote >= borrowed - installments_paid,
-    "the quote and the installments add up to less than was borrowed"
+    "the quote and the installments add up to less than was borrowed",
+    paid_since_quote is not none or installments_paid == 0,
+    "paid_since_quote is needed if any installments were paid",
+    (paid_since_quote else 0) <= installments_paid,
+    "paid_since_quote is more than installments_paid",
+    (paid_since_quote else 0) <= quote, "paid_since_quote is more than the quote",
+    quote - (paid_since_quote else 0) >= borrowed - installments_paid,
+    "the quote and the installments, less paid_since_quote, add up to less than was borrowed"
 
 pub data Deal {
   sale: Sale,

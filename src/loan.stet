@@ -25,7 +25,8 @@ pub fn pay_off(loan: Loan, request: Return) -> LoanPayoff {
 // What closes the loan on this date. A date before the quote runs out doesn't lower it.
 fn payoff_on(loan: Loan, date: time.Date) -> Amount {
   days_late = max(time.days_between(loan.quote_good_through, date), 0)
-  cents = i128(loan.quote.units) + i128(loan.per_day.units) * i128(days_late)
+  owing = loan.quote - (loan.paid_since_quote else 0)
+  cents = i128(owing.units) + i128(loan.per_day.units) * i128(days_late)
   Money.units(Int.of(cents) else fail TooLarge {})
 }
 

@@ -307,15 +307,17 @@ fn run_financed(original: Str, changed: Str) -> CommandResult {
 
 test "a loan's quote and installments have to cover what was borrowed" with scenarios {
   with_tool(() => {
-    expect run_financed("18050", `17600,"installments_paid":400`).exit_code == 0
-    expect run_financed("18050", `17599.99,"installments_paid":400`)
+    expect run_financed("18050", `17600,"installments_paid":400,"paid_since_quote":0`).exit_code
+      == 0
+    expect run_financed("18050", `17599.99,"installments_paid":400,"paid_since_quote":0`)
       == bad_field("deal.loan", "the quote and the installments add up to less than was borrowed")
   })
 }
 
 test "a loan whose amounts can't be added up is refused, and isn't bad input" with scenarios {
+  most = "92233720368547758.07"
   with_tool(() => {
-    expect run_financed("18050", `92233720368547758.07,"installments_paid":92233720368547758.07`)
+    expect run_financed("18050", "{most},\"installments_paid\":{most},\"paid_since_quote\":0")
       == failure(1, "refused: the amounts are too large to add up")
   })
 }
@@ -330,7 +332,7 @@ test "a loan needs every field but its installments" with scenarios {
 }
 
 test "no amount of a loan can be negative" with scenarios {
-  field = each("borrowed", "installments_paid", "quote", "per_day")
+  field = each("borrowed", "installments_paid", "paid_since_quote", "quote", "per_day")
   with_tool(() => {
     var case = parsed(financed_case)
     expect case.put_at(["deal", "loan", field], parsed("-0.01"))
@@ -465,5 +467,76 @@ test "a loan with installments has to say how much was paid since the quote" wit
     needed = bad_field("deal.loan", "paid_since_quote is needed if any installments were paid")
     expect run_late([("deal.loan.installments_paid", each("400", "0.01"))]) == needed
     expect run_late(installments("400", "null")) == needed
+  })
+}
+
+test "an installment that the quote already counts doesn't come off the payoff" with scenarios {
+  with_tool(() => {
+    expect_loan(run_late(installments("400", "0")), payoff: "18,092.50", interest: "492.50")
+  })
+}
+
+test "a loan with no installments needn't say what was paid since the quote" with scenarios {
+  with_tool(() => {
+    outcome = run_late([])
+    expect_loan(outcome, payoff: "18,092.50", interest: "92.50")
+    expect run_late([("deal.loan.installments_paid", "0")]) == outcome
+    expect run_late([("deal.loan.paid_since_quote", each("0", "null"))]) == outcome
+  })
+}
+
+test "what was paid since the quote is a part of the installments" with scenarios {
+  with_tool(() => {
+    too_much = bad_field("deal.loan", "paid_since_quote is more than installments_paid")
+    expect run_late(installments("400", "400.01")) == too_much
+    expect run_late([("deal.loan.paid_since_quote", "0.01")]) == too_much
+    expect run_late(installments("400", "-1"))
+      == bad_field("deal.loan.paid_since_quote", "can't be negative")
+  })
+}
+
+test "the whole quote can have been paid since it was given, but no more" with scenarios {
+  misdescribed: List<(Str, Str)> = [
+    ("return.on", `"2027-01-14"`),
+    ("return.reason", `"hidden_damage"`),
+  ]
+  with_tool(() => {
+    outcome = run_late(misdescribed + installments("18050", "18050"))
+    expect_loan(outcome, payoff: "0.00", interest: "50.00")
+    expect payments_of(outcome)
+      == ["The seller pays the buyer 19,450.00", "The marketplace pays the buyer 600.00"]
+    expect run_late(misdescribed + installments("18050.01", "18050.01"))
+      == bad_field("deal.loan", "paid_since_quote is more than the quote")
+  })
+}
+
+test "an installment since the quote doesn't help to cover what was borrowed" with scenarios {
+  changes = installments("800", "400") + [("return.on", `"2027-01-14"`)]
+  with_tool(() => {
+    outcome = run_late(changes + [("deal.loan.quote", "17600")])
+    expect_loan(outcome, payoff: "17,200.00", interest: "0.00")
+    expect run_late(changes + [("deal.loan.quote", "17599.99")]) == bad_field(
+      "deal.loan",
+      "the quote and the installments, less paid_since_quote, add up to less than was borrowed",
+    )
+  })
+}
+
+test "an installment since the quote isn't moved onto a replacement" with scenarios {
+  car = `{"price":17800,"sold_by":"seller","moves_loan":true}`
+  with_tool(() => {
+    input = late_case(installments("400", "400") + [("return.replacement", car)])
+    expect lines_of(run_with_setting("true", input)).last_items(10) == [
+      "Loan payoff 17,692.50",
+      "Loan moved 17,692.50",
+      "Paid to the lender 0.00",
+      "",
+      "Replacement car 17,800.00",
+      "Balance carried 17,800.00",
+      "Left to pay 0.00",
+      "",
+      "The seller pays the marketplace 1,555.00",
+      "The marketplace pays the buyer 2,155.00",
+    ]
   })
 }

@@ -540,3 +540,22 @@ test "an installment since the quote isn't moved onto a replacement" with scenar
     ]
   })
 }
+
+fn run_with_quote_through(date: Str) -> CommandResult {
+  run_late([("deal.loan.quote_good_through", json.quote(date))])
+}
+
+test "a quote that ran out before the day of delivery is bad input" with scenarios {
+  date = each("2026-01-14", "2027-01-03")
+  with_tool(() => {
+    expect run_with_quote_through(date)
+      == failure(2, `in the case: "deal": the loan's quote ran out before the day of delivery`)
+  })
+}
+
+test "a quote can be good through the day of delivery, or any later day" with scenarios {
+  with_tool(() => {
+    expect_loan(run_with_quote_through("2027-01-04"), payoff: "18,135.00", interest: "135.00")
+    expect_loan(run_with_quote_through("9999-12-31"), payoff: "18,050.00", interest: "50.00")
+  })
+}

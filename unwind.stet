@@ -14,8 +14,8 @@ import ./src/parts as deal_parts {
 }
 import ./src/policy as policies
 import ./src/rules {
-  credits, debts_for_parts, debts_of, differs_by_installment, first_extra, handed_over,
-  is_made_whole, lists_deal, lists_spent, loan_interest, loan_moved, loan_payoff,
+  cents_since_quote, credits, debts_for_parts, debts_of, differs_by_installment, first_extra,
+  handed_over, is_made_whole, lists_deal, lists_spent, loan_interest, loan_moved, loan_payoff,
   repayment_is_enough, takings, total_repaid, uncovered_claims,
 }
 
@@ -211,6 +211,12 @@ pub fn settle(policy: Policy, deal: Deal, request: Return) -> Settlement fails R
     every at, payment in result.payments {
       if at > 0 or payoff == moved { payment.from != :lender and payment.to != :lender }
     }
+  }
+
+  // Whatever the quote's date, interest is added for no more days than the buyer had the car.
+  claim if succeeds and deal.loan is some(terms) {
+    result.lender_gets() + cents_since_quote(terms)
+      <= terms.quote.units + terms.per_day.units * days
   }
 
   // The parts are the deal's own, and each thing that's handed back goes to its first owner.

@@ -112,7 +112,7 @@ pub spec fn differs_by_installment(before: Loan, after: Loan, installment: Amoun
     and after.per_day == before.per_day
 }
 
-spec fn cents_since_quote(loan: Loan) -> Int {
+pub spec fn cents_since_quote(loan: Loan) -> Int {
   if loan.paid_since_quote is some(amount) { amount.units } else { 0 }
 }
 

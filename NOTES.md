@@ -35,7 +35,7 @@ In these rules, a loan's interest counts as something that the buyer put in, and
 - The marketplace gives up its commission on every return, whoever is to blame.
 - The deal is taken to have been paid in full, with whoever took the trade-in paying its agreed value toward the buyer's bill.
 - A gain or a loss on reselling the trade-in stays with whoever resold it.
-- A loan may be for more than the deal cost. Its quote may have any date, even one before the delivery.
+- A loan may be for more than the deal cost.
 - The interest is listed even at zero, and the lender holds it. Moving the loan doesn't change it.
 - Without a loan, `moves_loan` has no effect.
 - The debt to the lender is listed after the commission's place and before the replacement's.

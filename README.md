@@ -21,6 +21,8 @@ A deal may have one `loan`, as in [this example](examples/financed.json). Its pa
 
 `paid_since_quote` is the part of `installments_paid` that the quote doesn't count yet. It has to be given, even as 0, when `installments_paid` is above zero, and `null` counts as left out. It doesn't lower `per_day`, even if it's the whole quote, so only a fresh quote is exact.
 
+A quote that ran out before the day of delivery is bad input. One that's good through that day, or any later day, is accepted. Other mistyped dates can't be noticed, so check them against the paperwork.
+
 If a replacement has `moves_loan`, the smaller of the payoff and that car's price is moved onto it, and the buyer goes on owing that outside the settlement. The buyer owes the lender the rest ("Loan, repaid", or `loan_repaid` in the JSON). The seller pays that debt, since it needs the lien released, and the other three parties are netted with that payment counted.
 
 With a loan, the JSON's balances have `lender`, and the settlement has `loan`, with `payoff`, `moved` and `paid`. The [statement](examples/financed.txt) shows those three in a table.
@@ -103,6 +105,7 @@ These hold for every call of `settle`. The claims are at the top of that functio
 
 **A loan**
 - The payoff and what's moved are as described above, and what's moved is never more than the replacement's price.
+- Daily interest is added to the quote for no more days than the buyer had the car.
 - An installment that's paid after the quote lowers what the lender gets, paid or moved, by exactly its amount. It doesn't change the interest.
 - The lender gets the whole payoff, less only what's moved, in one payment from the seller, which is listed first. If that comes to nothing, there's no such payment. The lender is in no other payment.
 - If the car was misdescribed, having borrowed costs the buyer nothing up to the return: they end up as well off as a buyer who didn't borrow. Interest that a moved loan earns after that is theirs to pay.
@@ -128,4 +131,4 @@ These hold for every call of `settle`. The claims are at the top of that functio
 A model that follows the money also checks 10,000 random deals, about half of them with a loan, independently of the claims. It settles each both directly and through the marketplace.
 
 ## What's checked at run time
-Amounts aren't negative, and dates exist. A commission is at most the car's price, the visits used are at most the plan's, and what's recoverable is at most the fee. A loan with installments gives `paid_since_quote`, which is at most those installments and at most the quote. Its quote and installments, less that amount, cover what was borrowed. The command checks all that as it reads its input, and exits with 2. A Stet caller that builds such a value panics there, before `settle` is called.
+Amounts aren't negative, and dates exist. A commission is at most the car's price, the visits used are at most the plan's, and what's recoverable is at most the fee. A loan with installments gives `paid_since_quote`, which is at most those installments and at most the quote. Its quote and installments, less that amount, cover what was borrowed, and its quote didn't run out before the day of delivery. The command checks all that as it reads its input, and exits with 2. A Stet caller that builds such a value panics there, before `settle` is called.

@@ -353,9 +353,9 @@ test "interest grows for each day after the quote runs out, and an earlier retur
   expect returned(financed(), days: each(0, 9, 10)).parts[1] == interest_of(50)
   expect returned(financed(), days: 11).parts[1] == interest_of(54.25)
 
-  // These 20 days begin before the delivery, and include a leap day.
-  stale = Loan { ..sample_loan(), quote_good_through: days_after_delivery(-10) }
-  expect returned(financed(stale)).parts[1] == interest_of(135)
+  // These 20 days include a leap day.
+  stale = Loan { ..sample_loan(), quote_good_through: days_after_delivery(0) }
+  expect returned(financed(stale), days: 20).parts[1] == interest_of(135)
 }
 
 test "installments count toward the interest, which is listed even at zero" {

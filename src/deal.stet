@@ -89,6 +89,9 @@ pub data Deal {
   fees: List<Fee> = [],
   loan: Loan? = none,
 }
+  // Such a date is taken for a slip, which could otherwise add years of interest.
+  where time.days_between(sale.delivered_on, loan?.quote_good_through else sale.delivered_on) >= 0,
+    "the loan's quote ran out before the day of delivery"
 
 // The cents that the buyer put in, as money or as a trade-in.
 pub spec fn Deal.cost(self) -> Int {

@@ -559,3 +559,20 @@ test "a quote can be good through the day of delivery, or any later day" with sc
     expect_loan(run_with_quote_through("9999-12-31"), payoff: "18,050.00", interest: "50.00")
   })
 }
+
+fn run_with_per_day(value: Str) -> CommandResult { run_late([("deal.loan.per_day", value)]) }
+
+test "daily interest can have four decimal places, and its total is rounded up" with scenarios {
+  with_tool(() => {
+    outcome = run_with_per_day("4.2466")
+    expect_loan(outcome, payoff: "18,092.47", interest: "92.47")
+    expect payments_of(outcome) == [
+      "The seller pays the lender 18,092.47",
+      "The seller pays the buyer 1,262.53",
+      "The marketplace pays the buyer 600.00",
+    ]
+    expect_loan(run_with_per_day(each("4.2401", "4.241")), payoff: "18,092.41", interest: "92.41")
+    expect run_with_per_day("4.24661")
+      == bad_field("deal.loan.per_day", "must have at most 4 digits after the point")
+  })
+}

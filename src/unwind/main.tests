@@ -576,3 +576,26 @@ test "daily interest can have four decimal places, and its total is rounded up" 
       == bad_field("deal.loan.per_day", "must have at most 4 digits after the point")
   })
 }
+
+type DaysLate = Int where 0 <= it <= 17
+
+// The lender's books are in hundredths of a cent.
+test "any daily rate closes the loan, with under a cent to spare" (
+  per_day: u32,
+  days_late: DaysLate,
+) with scenarios {
+  owed = 18_050 * 10_000 + Int(per_day) * days_late
+  with_tool(() => {
+    input = late_case([
+      ("deal.loan.per_day", "{per_day / 10_000}.{Int(per_day % 10_000).zero_pad(4)}"),
+      ("return.on", json.quote("2027-01-{14 + days_late}")),
+    ])
+    outcome = run_command("--json policy", input: input)
+    expect outcome.exit_code == 0
+
+    answer = parsed(outcome.stdout)
+    payment = answer.at("payments").item(0)
+    expect payment.at("to").text() == "lender"
+    expect owed <= payment.at("amount").decimal(0, Int.max_value(), places: 4) < owed + 100
+  })
+}

@@ -29,7 +29,7 @@ In these rules, a loan's interest counts as something that the buyer put in, and
 - The buyer doesn't choose between the trade-in and its value. It's handed back unless it has been resold, or the party that holds it also sells the replacement. A loan makes no difference to that.
 - A marketplace that only collects for the replacement's seller counts as selling it.
 - The day of delivery is day 0. The guarantee's last day and last unit of distance are inside it.
-- Every charge is rounded down to the cent, in the buyer's favor.
+- Every charge is rounded down to the cent, in the buyer's favor. The one exception is a loan's daily interest, whose total is rounded up.
 - A reason has to match one of the policy's exactly.
 - Claims are repaid for each warranty alone, even one that cost nothing. The debt is listed directly after that warranty's other debts, or where they would have been.
 - The marketplace gives up its commission on every return, whoever is to blame.

@@ -17,7 +17,7 @@ If one of the seller and the marketplace misdescribed the car and the other sold
 
 ## A loan
 
-A deal may have one `loan`, as in [this example](examples/financed.json). Its payoff is the lender's `quote`, less `paid_since_quote`, plus `per_day` for each day from `quote_good_through` to the return. An earlier return doesn't lower it.
+A deal may have one `loan`, as in [this example](examples/financed.json). Its payoff is the lender's `quote`, less `paid_since_quote`, plus `per_day` for each day from `quote_good_through` to the return. An earlier return doesn't lower it. Like `distance_rate`, `per_day` may have up to four decimal places. The total for all the days is rounded up to the cent, once, so that the lender is never short. That's the one exception to rounding in the buyer's favor.
 
 `paid_since_quote` is the part of `installments_paid` that the quote doesn't count yet. It has to be given, even as 0, when `installments_paid` is above zero, and `null` counts as left out. It doesn't lower `per_day`, even if it's the whole quote, so only a fresh quote is exact.
 
@@ -92,7 +92,7 @@ These hold for every call of `settle`. The claims are at the top of that functio
 **What becomes of each part**
 - Each part of the deal is listed once, with the deal's own value and holder, and nothing else is listed but a loan's interest, which comes last. The car goes back to the seller, whoever described it.
 - The buyer gets the trade-in or its full agreed value, never both and never neither. It's handed back exactly when it wasn't resold and its holder isn't selling the replacement. A marketplace that only collects for the replacement's seller counts as selling it.
-- What's spent of each part is what the table above says, rounded down to the cent, and never more than the part cost.
+- What's spent of each part is what the table above says, rounded down to the cent apart from a loan's interest, and never more than the part cost.
 
 **Who ends up with what**
 - The buyer of a misdescribed car gets back exactly what they put in: the cost of the car, the extras and the fees, plus a loan's interest. Any other buyer gets that less what's spent, which is never less than nothing. It may come as money, the trade-in, a replacement car or a payment to their lender.
@@ -105,7 +105,7 @@ These hold for every call of `settle`. The claims are at the top of that functio
 
 **A loan**
 - The payoff and what's moved are as described above, and what's moved is never more than the replacement's price.
-- Daily interest is added to the quote for no more days than the buyer had the car.
+- Going by the quote and `per_day`, the lender is never short, and never a whole cent over. Daily interest is added for no more days than the buyer had the car.
 - An installment that's paid after the quote lowers what the lender gets, paid or moved, by exactly its amount. It doesn't change the interest.
 - The lender gets the whole payoff, less only what's moved, in one payment from the seller, which is listed first. If that comes to nothing, there's no such payment. The lender is in no other payment.
 - If the car was misdescribed, having borrowed costs the buyer nothing up to the return: they end up as well off as a buyer who didn't borrow. Interest that a moved loan earns after that is theirs to pay.

@@ -22,9 +22,9 @@ import ./src/rules {
 // The types that callers build.
 pub type Money = money.Money
 pub type Amount = money.Amount
+pub type Rate = money.Rate
 pub type Policy = policies.Policy
 pub type Blame = policies.Blame
-pub type Rate = policies.Rate
 pub type Deal = deals.Deal
 pub type Sale = deals.Sale
 pub type TradeIn = deals.TradeIn
@@ -213,10 +213,12 @@ pub fn settle(policy: Policy, deal: Deal, request: Return) -> Settlement fails R
     }
   }
 
-  // Whatever the quote's date, interest is added for no more days than the buyer had the car.
+  // The lender is never short, and never a whole cent over. Whatever the quote's date, interest is
+  // added for no more days than the buyer had the car. A rate's units are hundredths of a cent.
   claim if succeeds and deal.loan is some(terms) {
-    result.lender_gets() + cents_since_quote(terms)
-      <= terms.quote.units + terms.per_day.units * days
+    added = 100 * (result.lender_gets() + cents_since_quote(terms) - terms.quote.units)
+    accrued = terms.per_day.units * max(time.days_between(terms.quote_good_through, request.on), 0)
+    accrued <= added < accrued + 100 and added < terms.per_day.units * days + 100
   }
 
   // The parts are the deal's own, and each thing that's handed back goes to its first owner.

@@ -334,9 +334,10 @@ fn returned(
   reason: Str = "changed_mind",
   days: Int = 10,
   replacement: Replacement? = none,
+  max_days: Count = 30,
 ) -> Settlement {
   request = Return { on: days_after_delivery(days), distance: 350, reason, replacement }
-  settle(sample_policy(), deal, request)
+  settle(Policy { ..sample_policy(), max_days }, deal, request)
 }
 
 fn interest_of(amount: Amount) -> Part {
@@ -365,12 +366,15 @@ test "installments count toward the interest, which is listed even at zero" {
 }
 
 test "a payoff or interest can be too large to add up, but the guarantee is looked at first" {
-  most = Money.units(Int.max_value())
-  costly = Loan { ..sample_loan(), per_day: most }
-  expect returned(financed(costly)).parts[1] == interest_of(50)
-  expect returned(financed(costly), days: each(11, 30)) fails :too_large
-  expect returned(financed(costly), days: 31) fails :too_late(31, 30)
+  costly = financed(Loan { ..sample_loan(), per_day: Rate.units(Int.max_value()) })
+  expect returned(costly).parts[1] == interest_of(50)
+  expect returned(costly, days: 11).parts[1] == interest_of(922_337_203_685_527.59)
 
+  // The highest rate takes 100 days to pass the most that Money holds.
+  expect returned(costly, days: each(110, 200), max_days: 200) fails :too_large
+  expect returned(costly, days: 201, max_days: 200) fails :too_late(201, 200)
+
+  most = Money.units(Int.max_value())
   overpaid = Loan { ..sample_loan(), installments_paid: most - 50, paid_since_quote: 0 }
   expect returned(financed(overpaid)).parts[1] == interest_of(most)
   expect returned(financed(Loan { ..overpaid, quote: 18_050.01 })) fails :too_large

@@ -1,7 +1,7 @@
 // The facts of a deal and of its return, as the caller gives them.
 import json { Json }
 import time
-import ./money { Amount }
+import ./money { Amount, Rate }
 
 // Days, visits or distance. Distance can be in any unit, as long as the policy uses the same one.
 pub type Count = Int where it >= 0, "can't be negative"
@@ -69,7 +69,7 @@ pub data Loan {
   paid_since_quote: Amount? = none,  // the part of that which the quote doesn't count yet
   quote: Amount,                     // what would close the loan, up to and including the next date
   quote_good_through: time.Date,
-  per_day: Amount,  // what's added for each day after that
+  per_day: Rate,  // what's added for each day after that
 }
   // The last condition implies the first, which is there for its plainer message.
   where quote >= borrowed - installments_paid,

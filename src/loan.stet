@@ -2,7 +2,7 @@
 import time
 import ./deal { Loan, Return }
 import ./ledger { TooLarge }
-import ./money { Amount, Money }
+import ./money { Amount, Money, rate_units_per_cent }
 
 // How the loan is closed. The settlement's payments already include this.
 pub data LoanPayoff {
@@ -26,7 +26,10 @@ pub fn pay_off(loan: Loan, request: Return) -> LoanPayoff {
 fn payoff_on(loan: Loan, date: time.Date) -> Amount {
   days_late = max(time.days_between(loan.quote_good_through, date), 0)
   owing = loan.quote - (loan.paid_since_quote else 0)
-  cents = i128(owing.units) + i128(loan.per_day.units) * i128(days_late)
+  accrued = i128(loan.per_day.units) * i128(days_late)
+
+  // This alone is rounded against the buyer, since a lender that's short keeps its lien.
+  cents = i128(owing.units) + (accrued + rate_units_per_cent - 1) / rate_units_per_cent
   Money.units(Int.of(cents) else fail TooLarge {})
 }
 

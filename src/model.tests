@@ -26,14 +26,14 @@ fn cents_lost(extra: Extra, request: Return) -> Int {
 }
 
 // What the lender's books say that the buyer owes, with interest added a day at a time. They
-// have every installment, even one that came after the quote.
+// have every installment, even one that came after the quote, and keep fractions of a cent.
 fn cents_owing(loan: Loan, request: Return) -> Int {
-  var owing = loan.quote.units
+  var hundredths = 100 * (loan.quote.units - (loan.paid_since_quote?.units else 0))
   for day in 1..=request.on.day {
-    if day > loan.quote_good_through.day { owing += loan.per_day.units }
+    if day > loan.quote_good_through.day { hundredths += loan.per_day.units }
   }
 
-  owing - (loan.paid_since_quote?.units else 0)
+  hundredths.ceil_div(100)
 }
 
 // How many cents each party is up, in money and goods, by its name. "gone" has what was used up.

@@ -1,14 +1,9 @@
 // The marketplace's guarantee: which returns it accepts, whom it blames and what driving costs.
 import json { Json }
 import ./deal { Count }
-import ./money { Amount, Money }
+import ./money { Amount, Money, Rate, rate_units_per_cent }
 
 pub type Blame = no_fault | misdescribed
-
-// Money for each unit of distance, which may be a fraction of a cent.
-pub type Rate = Decimal(4) where it >= 0, "can't be negative"
-
-const rate_units_per_cent = 100
 
 pub data Policy {
   max_days: Count,       // after the day of delivery

@@ -84,9 +84,8 @@ spec fn is_interest(part: Part, interest: Int) -> Bool {
 pub spec fn loan_payoff(deal: Deal, request: Return) -> Int {
   loan = deal.loan else return 0
   days_late = time.days_between(loan.quote_good_through, request.on)
-  loan.quote.units
-    - cents_since_quote(loan)
-    + (if days_late > 0 { loan.per_day.units * days_late } else { 0 })
+  added = if days_late > 0 { (loan.per_day.units * days_late + 99) / 100 } else { 0 }
+  loan.quote.units - cents_since_quote(loan) + added
 }
 
 pub spec fn loan_interest(deal: Deal, request: Return) -> Int {

@@ -5,8 +5,8 @@ import ./deal {
   Cover, Deal, Extra, Fee, FeeStatus, Loan, PassedOn, Replacement, Return, Sale, ServicePlan,
   TradeIn, Trader, Warranty,
 }
-import ./money { Amount, Money }
-import ./policy { Policy, Rate }
+import ./money { Amount, Money, Rate }
+import ./policy { Policy }
 
 // Zero and tiny amounts are common, so that ties and rounding come up.
 fn draw_cents(edit rng: random.Rng) -> Amount {
@@ -61,7 +61,7 @@ fn draw_loan(edit rng: random.Rng) -> Loan {
     },
     quote,
     quote_good_through: january(1 + rng.below(31)),
-    per_day: draw_cents(edit rng),
+    per_day: Rate.units(draw_cents(edit rng).units * [1, 100][rng.below(2)]),
   }
 }
 

@@ -599,3 +599,18 @@ test "any daily rate closes the loan, with under a cent to spare" (
     expect owed <= payment.at("amount").decimal(0, Int.max_value(), places: 4) < owed + 100
   })
 }
+
+test "a policy has to give its limit on distance, or null for none" with scenarios {
+  input = commissioned_case.replace("350", "40000").replace("changed_mind", "hidden_damage")
+  with_tool(() => {
+    expect run_command("policy", input: input)
+      == failure(1, "refused: the distance driven is 40000, and the guarantee allows 1500")
+
+    write_file("policy", policy_json.utf8_lossy().replace(`"max_distance": 1500,`, ""))
+    expect run_command("policy", input: input) == bad_field("max_distance", "is needed")
+
+    write_file("policy", policy_json.utf8_lossy().replace("1500", "null"))
+    expect payments_of(run_command("policy", input: input))
+      == ["The seller pays the buyer 19,400.00", "The marketplace pays the buyer 600.00"]
+  })
+}

@@ -19,6 +19,7 @@ None.
 13. That setting never changes what any of us pays or gets overall.
 14. The lender is paid what closes my loan, less only what's moved: never less, and never again for an installment that I've paid.
 15. What I paid since the quote is never counted as interest.
+16. A guarantee has no limit on distance only if its policy says so.
 
 In these rules, a loan's interest counts as something that the buyer put in, and the payment to the lender as something that the buyer got.
 

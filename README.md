@@ -49,7 +49,7 @@ The first run prints [this statement](examples/changed-mind.txt), which ends:
     The seller pays the buyer 19,700.00
     The marketplace pays the buyer 2,023.50
 
-The JSON's fields are those of the types in [src/policy.stet](src/policy.stet) and [src/deal.stet](src/deal.stet). The exit code is 1 if the return is refused, 2 for bad input and 3 if the settlement couldn't all be written.
+The JSON's fields are those of the types in [src/policy.stet](src/policy.stet) and [src/deal.stet](src/deal.stet). A policy without `max_distance` is bad input. To have no limit on distance, it says `"max_distance": null`. The exit code is 1 if the return is refused, 2 for bad input and 3 if the settlement couldn't all be written.
 
 ## The library
 
@@ -122,7 +122,7 @@ These hold for every call of `settle`. The claims are at the top of that functio
 - The claims count days with the same standard function as the code. Tests try the guarantee's last day and a loan's daily interest across a leap day.
 
 ## What's only tested
-- The command's reading of JSON: which fields are required, that `through_marketplace` is off unless it's given, and that misspelled fields and impossible values are refused. A Stet caller should use `json.decode_strict`, as the command does, since `json.decode` drops a misspelled field.
+- The command's reading of JSON: which fields are required, that only `null` lifts the limit on distance, that `through_marketplace` is off unless it's given, and that misspelled fields and impossible values are refused. A Stet caller should use `json.decode_strict`, as the command does, since `json.decode` drops a misspelled field.
 - The printed statement. The four in examples/ are compared whole, and 2,000 random ones are checked against their settlements, word by word. A long name is printed whole, and leaves the other lines alone.
 - The `--json` answer. Three are compared whole. [One of them](examples/traded-down.settled.json) has every field but a loan's, and another has those. The cause of a repayment of claims is checked in a fourth, and payments through the marketplace in a fifth.
 - That another project can add the library. A script builds the example above in one.

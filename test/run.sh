@@ -9,7 +9,8 @@ stet build src/unwind/main.stet -o "$PROGRAM"
 cd "$scratch"
 
 cat > policy.json <<'END'
-{"max_days": 30, "free_distance": 0, "distance_rate": 0.5, "reasons": {"changed_mind": "no_fault"}}
+{"max_days": 30, "max_distance": null, "free_distance": 0, "distance_rate": 0.5,
+ "reasons": {"changed_mind": "no_fault"}}
 END
 cat > case.json <<'END'
 {"deal": {"sale": {"price": 9000, "delivered_on": "2027-01-04", "described_by": "seller"}},

@@ -269,7 +269,6 @@ test "no amount, rate or count can be negative" with scenarios {
   })
 }
 
-// Otherwise the guarantee would have no limit on distance.
 test "a misspelled field of the policy isn't ignored" with scenarios {
   with_tool(() => {
     write_file("policy", policy_json.utf8_lossy().replace("max_distance", "max_distnce"))

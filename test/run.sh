@@ -88,3 +88,10 @@ sed 's/^{/{"through_marketplace": true, /' policy.json > routing.json
 test "$(tail -n 3 out)" = 'The seller pays the lender 8,028.00
 The seller pays the marketplace 2,922.00
 The marketplace pays the buyer 2,922.00'
+
+# The large financed deal, with 400 paid since the quote. Its 4 days at 2.0001 round up to 8.01.
+since='"installments_paid": 400, "paid_since_quote": 400'
+sed "1s/\"per_day\": 2/\"per_day\": 2.0001, $since/" financed.json > installment.json
+"$PROGRAM" policy.json installment.json > out
+test "$(tail -n 2 out)" = 'The seller pays the lender 7,628.01
+The seller pays the buyer 3,321.99'

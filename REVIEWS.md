@@ -40,3 +40,6 @@ These follow the written rules too, and continue the list above, with the same c
 7. **A buyer who hasn't paid in full is refunded in full.** A deal can't say that some of its price is still unpaid, as when the car was delivered against a deposit of 2,000. That buyer gets 19,955.00, and the statement doesn't say that it assumes full payment. README.md and NOTES.md do.
 8. **A warranty's seller can gain from the other's misdescription.** The marketplace sells a warranty for 1,000, for 90 days or a distance of 3,000, and pays no claims. On a return for `hidden_damage`, it keeps 116.66, which the seller makes good to the buyer. Rule 7's "where they were before the sale" holds only because the used share counts as a cost, as README.md says. The other way round, a visit under a free service plan is repaid by nobody, though a claim under a free warranty is.
 9. **A lender's daily interest can't have a fraction of a cent**, though the rate for distance can. A `per_day` of 4.2466 is bad input, so staff have to round it. Rounded down, it would pay the lender less than closes the loan.
+
+## What the owner decided
+The ticket "Pay the lender the right amount, and don't drop the limit on distance" had gaps 2, 5, 6 and 9 mended. Gaps 1, 3, 4, 7 and 8 stay as built.

@@ -75,6 +75,8 @@ fn repays_claims(settlement: Settlement) -> Bool {
   settlement.debts.any(debt => debt.cause is :claims_repaid(_))
 }
 
+// --- The guarantee
+
 test "the guarantee includes its last day and its last mile" {
   expect settled(sample_deal(), days: 0).payments == [pays(:seller, :buyer, 20_000)]
   expect settled(sample_deal(), days: 30, distance: 1500).payments
@@ -90,6 +92,8 @@ test "a reason has to be spelled as the policy spells it" {
   expect settled(sample_deal(), each("Hidden_damage", "")) fails :unknown_reason
 }
 
+// --- The car and the commission
+
 test "only distance beyond the free allowance is charged" {
   expect settled(sample_deal(), distance: 250).balances.buyer == 20_000
   expect settled(sample_deal(), distance: 251).balances.buyer == 19_999.55
@@ -101,11 +105,6 @@ test "the distance charge is rounded down, and stops at the car's price" {
   expect policy.distance_charge(each(758, Int.max_value()), 500) == 500
 }
 
-test "the marketplace gives up its commission" {
-  expect settled(sample_deal(commission: 600), each("changed_mind", "hidden_damage")).payments
-    == [pays(:seller, :buyer, 19_400), pays(:marketplace, :buyer, 600)]
-}
-
 test "whoever misdescribed the car bears the distance charge" {
   expect settled(sample_deal(described_by: :seller), "hidden_damage", distance: 1250).payments
     == [pays(:seller, :buyer, 20_000)]
@@ -113,14 +112,12 @@ test "whoever misdescribed the car bears the distance charge" {
     == [pays(:seller, :buyer, 19_550), pays(:marketplace, :buyer, 450)]
 }
 
-test "amounts that are too large to add up are refused" {
-  var deal = sample_deal()
-  deal.sale.price = most
-  expect settled(deal).balances.buyer == deal.sale.price
-
-  deal.sale.commission = 0.01
-  expect settled(deal) fails :too_large
+test "the marketplace gives up its commission" {
+  expect settled(sample_deal(commission: 600), each("changed_mind", "hidden_damage")).payments
+    == [pays(:seller, :buyer, 19_400), pays(:marketplace, :buyer, 600)]
 }
+
+// --- The trade-in
 
 test "a trade-in that's still there is handed back, and only the cash is repaid" {
   trade_in = TradeIn { agreed_value: 6000, taken_by: :seller, is_resold: false }
@@ -152,12 +149,36 @@ test "a trade-in that was worth nothing is still handed back" {
   expect settled(sample_deal(trade_in: trade_in)).parts[1].handed_back_to == :buyer
 }
 
+test "whoever holds the trade-in keeps it toward a replacement of their own" {
+  deal = sample_deal(trade_in: TradeIn { agreed_value: 6000, taken_by: :seller, is_resold: false })
+  settlement = settled(deal, replacement: Replacement { price: 20_000, sold_by: :seller })
+  expect settlement.parts[1].handed_back_to is none
+  expect settlement.payments == []
+}
+
+// --- Extras and fees
+
 test "an extra's unused share comes from whoever sold it, and a waiver from whoever is to blame" {
   deal = sample_deal(extras: [warranty(claims_paid: 0, term_days: 100)])
   expect settled(deal).payments == [pays(:seller, :buyer, 20_000), pays(:marketplace, :buyer, 900)]
   expect settled(deal, "hidden_damage").payments
     == [pays(:seller, :buyer, 20_100), pays(:marketplace, :buyer, 900)]
 }
+
+test "a fee that's still held, or can all be recovered, is repaid in full" {
+  deal = sample_deal(fees: [registration(each(:held, :passed_on(PassedOn { recoverable: 300 })))])
+  expect settled(deal).payments == [pays(:seller, :buyer, 20_000), pays(:marketplace, :buyer, 300)]
+}
+
+test "what can't be recovered of a fee falls on the buyer, or on whoever is to blame" {
+  deal = sample_deal(fees: [registration(:passed_on(PassedOn { recoverable: 120 }))])
+  expect settled(deal).parts[1].spent == 180
+  expect settled(deal).payments == [pays(:seller, :buyer, 20_000), pays(:marketplace, :buyer, 120)]
+  expect settled(deal, "hidden_damage").payments
+    == [pays(:seller, :buyer, 20_180), pays(:marketplace, :buyer, 120)]
+}
+
+// --- Claims beyond a warranty's price
 
 test "claims beyond a warranty's price stay with whoever sold it, if nobody is to blame" {
   settlement = settled(sample_deal(extras: [warranty()]), distance: 200)
@@ -184,6 +205,16 @@ test "claims are repaid from the first cent beyond the price" {
   a_cent_more = sample_deal(extras: [warranty(claims_paid: 1000.01)])
   expect settled(a_cent_more, "hidden_damage", distance: 200).payments
     == [pays(:seller, :buyer, 21_000), pays(:seller, :marketplace, 0.01)]
+}
+
+test "claims on a warranty that cost nothing are repaid in full" {
+  deal = sample_deal(extras: [warranty(price: 0, claims_paid: 250)])
+  settlement = settled(deal, "hidden_damage", distance: 200)
+  expect settlement.debts == [
+    owes(:paid_out(:car), :seller, :buyer, 20_000),
+    owes(:claims_repaid(:extra("Warranty")), :seller, :marketplace, 250),
+  ]
+  expect settlement.payments == [pays(:seller, :buyer, 20_000), pays(:seller, :marketplace, 250)]
 }
 
 test "a marketplace that misdescribed the car repays the seller's claims" {
@@ -232,87 +263,7 @@ test "a repayment follows its own warranty's debts, though other parts have the 
   ]
 }
 
-test "a repayment of claims doesn't change what's carried into a replacement" {
-  car = Replacement { price: 25_000, sold_by: :marketplace }
-  settlement =
-    settled(sample_deal(extras: [warranty()]), "hidden_damage", distance: 200, replacement: car)
-  expect settlement.carry == Carry { price: 25_000, carried: 21_000, top_up: 4000 }
-  expect settlement.payments
-    == [pays(:buyer, :marketplace, 4000), pays(:seller, :marketplace, 24_000)]
-}
-
-test "claims on a warranty that cost nothing are repaid in full" {
-  deal = sample_deal(extras: [warranty(price: 0, claims_paid: 250)])
-  settlement = settled(deal, "hidden_damage", distance: 200)
-  expect settlement.debts == [
-    owes(:paid_out(:car), :seller, :buyer, 20_000),
-    owes(:claims_repaid(:extra("Warranty")), :seller, :marketplace, 250),
-  ]
-  expect settlement.payments == [pays(:seller, :buyer, 20_000), pays(:seller, :marketplace, 250)]
-}
-
-test "claims can be too large to add up, but only if they're repaid" {
-  fits = sample_deal(extras: [warranty(claims_paid: most - 20_000)])
-  expect settled(fits, "hidden_damage", distance: 200).payments
-    == [pays(:seller, :buyer, 21_000), pays(:seller, :marketplace, most - 21_000)]
-
-  a_cent_more = sample_deal(extras: [warranty(claims_paid: most - 19_999.99)])
-  expect settled(a_cent_more, "hidden_damage", distance: 200) fails :too_large
-
-  blameless = sample_deal(extras: [warranty(claims_paid: most)])
-  expect settled(blameless).payments == [pays(:seller, :buyer, 20_000)]
-
-  sellers_own = sample_deal(extras: [warranty(claims_paid: most, sold_by: :seller)])
-  expect settled(sellers_own, "hidden_damage", distance: 200).payments
-    == [pays(:seller, :buyer, 21_000)]
-}
-
-test "a fee that's still held, or can all be recovered, is repaid in full" {
-  deal = sample_deal(fees: [registration(each(:held, :passed_on(PassedOn { recoverable: 300 })))])
-  expect settled(deal).payments == [pays(:seller, :buyer, 20_000), pays(:marketplace, :buyer, 300)]
-}
-
-test "what can't be recovered of a fee falls on the buyer, or on whoever is to blame" {
-  deal = sample_deal(fees: [registration(:passed_on(PassedOn { recoverable: 120 }))])
-  expect settled(deal).parts[1].spent == 180
-  expect settled(deal).payments == [pays(:seller, :buyer, 20_000), pays(:marketplace, :buyer, 120)]
-  expect settled(deal, "hidden_damage").payments
-    == [pays(:seller, :buyer, 20_180), pays(:marketplace, :buyer, 120)]
-}
-
-test "the buyer tops up for a dearer replacement" {
-  settlement =
-    settled(sample_deal(), replacement: Replacement { price: 22_000, sold_by: :marketplace })
-  expect settlement.carry == Carry { price: 22_000, carried: 20_000, top_up: 2000 }
-  expect settlement.payments
-    == [pays(:buyer, :marketplace, 2000), pays(:seller, :marketplace, 20_000)]
-}
-
-test "the buyer is repaid what a cheaper replacement leaves over" {
-  settlement = settled(sample_deal(), replacement: Replacement { price: 15_000, sold_by: :seller })
-  expect settlement.carry == Carry { price: 15_000, carried: 15_000, top_up: 0 }
-  expect settlement.payments == [pays(:seller, :buyer, 5000)]
-}
-
-test "an even swap moves no money" {
-  car = Replacement { price: 20_000, sold_by: :seller }
-  expect settled(sample_deal(), replacement: car).payments == []
-}
-
-test "whoever holds the trade-in keeps it toward a replacement of their own" {
-  deal = sample_deal(trade_in: TradeIn { agreed_value: 6000, taken_by: :seller, is_resold: false })
-  settlement = settled(deal, replacement: Replacement { price: 20_000, sold_by: :seller })
-  expect settlement.parts[1].handed_back_to is none
-  expect settlement.payments == []
-}
-
-test "what the buyer owes on the old deal is carried too" {
-  deal =
-    sample_deal(trade_in: TradeIn { agreed_value: 23_000, taken_by: :seller, is_resold: false })
-  settlement = settled(deal, replacement: Replacement { price: 5000, sold_by: :marketplace })
-  expect settlement.parts[1].handed_back_to == :buyer
-  expect settlement.carry == Carry { price: 5000, carried: -3000, top_up: 8000 }
-}
+// --- A loan's interest
 
 test "a loan's interest is the last part, and is all spent" {
   settlement = settled(sample_deal(fees: [registration(:held)], loan: sample_loan), distance: 350)
@@ -337,36 +288,6 @@ test "installments count toward the interest, which is listed even at zero" {
     == interest_of(0)
 }
 
-test "a payoff or interest can be too large to add up, but the guarantee is looked at first" {
-  costly = sample_deal(loan: Loan { ..sample_loan, per_day: Rate.units(Int.max_value()) })
-  expect settled(costly, distance: 350).parts[1] == interest_of(50)
-  expect settled(costly, days: 11, distance: 350).parts[1] == interest_of(922_337_203_685_527.59)
-
-  // The highest rate takes 100 days to pass the most that Money holds.
-  long_guarantee = Policy { ..sample_policy, max_days: 200 }
-  days = each(110, 200)
-  expect settled(costly, days: days, distance: 350, policy: long_guarantee) fails :too_large
-  expect settled(costly, days: 201, distance: 350, policy: long_guarantee) fails :too_late(201, 200)
-
-  overpaid = Loan { ..sample_loan, installments_paid: most - 50, paid_since_quote: 0 }
-  expect settled(sample_deal(loan: overpaid), distance: 350).parts[1] == interest_of(most)
-
-  a_cent_more = Loan { ..overpaid, quote: 18_050.01 }
-  expect settled(sample_deal(loan: a_cent_more), distance: 350) fails :too_large
-}
-
-test "the seller pays off the loan, and the buyer gets what's left of the refund" {
-  settlement = settled(sample_deal(loan: sample_loan), days: each(10, 6), distance: 350)
-  expect settlement.parts.size == 2
-  expect settlement.parts[0].spent == 45 and settlement.parts[1] == interest_of(50)
-  expect settlement.debts
-    == [owes(:paid_out(:car), :seller, :buyer, 19_955), owes(:loan_repaid, :buyer, :lender, 18_050)]
-  expect settlement.balances
-    == Balances { buyer: 1905, seller: -19_955, marketplace: 0, lender: 18_050 }
-  expect settlement.loan == LoanPayoff { payoff: 18_050, moved: 0, paid: 18_050 }
-  expect settlement.payments == [pays(:seller, :lender, 18_050), pays(:seller, :buyer, 1905)]
-}
-
 test "whoever misdescribed the car bears the interest, so the buyer has the down payment back" {
   deal = sample_deal(described_by: :marketplace, loan: sample_loan)
   settlement = settled(deal, "hidden_damage", days: 13, distance: 350)
@@ -381,6 +302,20 @@ test "whoever misdescribed the car bears the interest, so the buyer has the down
     pays(:seller, :buyer, 1892.25),
     pays(:marketplace, :buyer, 107.75),
   ]
+}
+
+// --- Paying the lender
+
+test "the seller pays off the loan, and the buyer gets what's left of the refund" {
+  settlement = settled(sample_deal(loan: sample_loan), days: each(10, 6), distance: 350)
+  expect settlement.parts.size == 2
+  expect settlement.parts[0].spent == 45 and settlement.parts[1] == interest_of(50)
+  expect settlement.debts
+    == [owes(:paid_out(:car), :seller, :buyer, 19_955), owes(:loan_repaid, :buyer, :lender, 18_050)]
+  expect settlement.balances
+    == Balances { buyer: 1905, seller: -19_955, marketplace: 0, lender: 18_050 }
+  expect settlement.loan == LoanPayoff { payoff: 18_050, moved: 0, paid: 18_050 }
+  expect settlement.payments == [pays(:seller, :lender, 18_050), pays(:seller, :buyer, 1905)]
 }
 
 test "the lender isn't paid the installments again" {
@@ -400,6 +335,52 @@ test "a buyer whose refund doesn't cover the loan pays a trader, and still gets 
     pays(:buyer, :seller, 4095),
     pays(:marketplace, :seller, 600),
   ]
+}
+
+test "a loan that's already repaid leaves no debt, and its interest can still be waived" {
+  loan = Loan { ..sample_loan, installments_paid: 18_020, paid_since_quote: 0, quote: 0 }
+  settlement = settled(sample_deal(loan: loan), "hidden_damage", distance: 350)
+  expect settlement.debts.all(debt => debt.cause != :loan_repaid)
+  expect settlement.balances.lender == 0
+  expect settlement.payments == [pays(:seller, :buyer, 20_020)]
+}
+
+// --- A replacement
+
+test "the buyer tops up for a dearer replacement" {
+  settlement =
+    settled(sample_deal(), replacement: Replacement { price: 22_000, sold_by: :marketplace })
+  expect settlement.carry == Carry { price: 22_000, carried: 20_000, top_up: 2000 }
+  expect settlement.payments
+    == [pays(:buyer, :marketplace, 2000), pays(:seller, :marketplace, 20_000)]
+}
+
+test "the buyer is repaid what a cheaper replacement leaves over" {
+  settlement = settled(sample_deal(), replacement: Replacement { price: 15_000, sold_by: :seller })
+  expect settlement.carry == Carry { price: 15_000, carried: 15_000, top_up: 0 }
+  expect settlement.payments == [pays(:seller, :buyer, 5000)]
+}
+
+test "an even swap moves no money" {
+  car = Replacement { price: 20_000, sold_by: :seller }
+  expect settled(sample_deal(), replacement: car).payments == []
+}
+
+test "what the buyer owes on the old deal is carried too" {
+  deal =
+    sample_deal(trade_in: TradeIn { agreed_value: 23_000, taken_by: :seller, is_resold: false })
+  settlement = settled(deal, replacement: Replacement { price: 5000, sold_by: :marketplace })
+  expect settlement.parts[1].handed_back_to == :buyer
+  expect settlement.carry == Carry { price: 5000, carried: -3000, top_up: 8000 }
+}
+
+test "a repayment of claims doesn't change what's carried into a replacement" {
+  car = Replacement { price: 25_000, sold_by: :marketplace }
+  settlement =
+    settled(sample_deal(extras: [warranty()]), "hidden_damage", distance: 200, replacement: car)
+  expect settlement.carry == Carry { price: 25_000, carried: 21_000, top_up: 4000 }
+  expect settlement.payments
+    == [pays(:buyer, :marketplace, 4000), pays(:seller, :marketplace, 24_000)]
 }
 
 test "what's carried into a replacement is what's left after the loan" {
@@ -423,23 +404,7 @@ test "a loan for more than the refund carries a debt, and a seller that's owed s
   expect settlement.payments == [pays(:seller, :lender, 22_060), pays(:buyer, :seller, 27_105)]
 }
 
-test "a loan that's already repaid leaves no debt, and its interest can still be waived" {
-  loan = Loan { ..sample_loan, installments_paid: 18_020, paid_since_quote: 0, quote: 0 }
-  settlement = settled(sample_deal(loan: loan), "hidden_damage", distance: 350)
-  expect settlement.debts.all(debt => debt.cause != :loan_repaid)
-  expect settlement.balances.lender == 0
-  expect settlement.payments == [pays(:seller, :buyer, 20_020)]
-}
-
-test "the debt to the lender counts toward what's too large to add up" {
-  room = most - 19_955
-  loan = Loan { ..sample_loan, quote: room }
-  expect settled(sample_deal(loan: loan), distance: 350).payments
-    == [pays(:seller, :lender, room), pays(:buyer, :seller, room - 19_955)]
-
-  a_cent_more = Loan { ..loan, quote: room + 0.01 }
-  expect settled(sample_deal(loan: a_cent_more), distance: 350) fails :too_large
-}
+// --- Moving a loan onto a replacement
 
 test "a loan that's all moved leaves the lender nothing to be paid, and the same interest" {
   car = Replacement { price: 25_000, sold_by: :marketplace, moves_loan: true }
@@ -468,6 +433,8 @@ test "without a loan, moves_loan has no effect" {
   expect settled(sample_deal(), replacement: Replacement { ..car, moves_loan: true })
     == settled(sample_deal(), replacement: car)
 }
+
+// --- Payments through the marketplace
 
 test "a marketplace that handles the money makes the buyer's two refunds one" {
   deal = sample_deal(commission: 600)
@@ -552,4 +519,59 @@ test "if a loan is all moved, every payment goes through the marketplace" {
   deal = sample_deal(loan: sample_loan)
   expect settled(deal, distance: 350, replacement: car, policy: routing_policy).payments
     == [pays(:buyer, :marketplace, 5045), pays(:marketplace, :seller, 5045)]
+}
+
+// --- Amounts that are too large
+
+test "amounts that are too large to add up are refused" {
+  var deal = sample_deal()
+  deal.sale.price = most
+  expect settled(deal).balances.buyer == deal.sale.price
+
+  deal.sale.commission = 0.01
+  expect settled(deal) fails :too_large
+}
+
+test "claims can be too large to add up, but only if they're repaid" {
+  fits = sample_deal(extras: [warranty(claims_paid: most - 20_000)])
+  expect settled(fits, "hidden_damage", distance: 200).payments
+    == [pays(:seller, :buyer, 21_000), pays(:seller, :marketplace, most - 21_000)]
+
+  a_cent_more = sample_deal(extras: [warranty(claims_paid: most - 19_999.99)])
+  expect settled(a_cent_more, "hidden_damage", distance: 200) fails :too_large
+
+  blameless = sample_deal(extras: [warranty(claims_paid: most)])
+  expect settled(blameless).payments == [pays(:seller, :buyer, 20_000)]
+
+  sellers_own = sample_deal(extras: [warranty(claims_paid: most, sold_by: :seller)])
+  expect settled(sellers_own, "hidden_damage", distance: 200).payments
+    == [pays(:seller, :buyer, 21_000)]
+}
+
+test "a payoff or interest can be too large to add up, but the guarantee is looked at first" {
+  costly = sample_deal(loan: Loan { ..sample_loan, per_day: Rate.units(Int.max_value()) })
+  expect settled(costly, distance: 350).parts[1] == interest_of(50)
+  expect settled(costly, days: 11, distance: 350).parts[1] == interest_of(922_337_203_685_527.59)
+
+  // The highest rate takes 100 days to pass the most that Money holds.
+  long_guarantee = Policy { ..sample_policy, max_days: 200 }
+  days = each(110, 200)
+  expect settled(costly, days: days, distance: 350, policy: long_guarantee) fails :too_large
+  expect settled(costly, days: 201, distance: 350, policy: long_guarantee) fails :too_late(201, 200)
+
+  overpaid = Loan { ..sample_loan, installments_paid: most - 50, paid_since_quote: 0 }
+  expect settled(sample_deal(loan: overpaid), distance: 350).parts[1] == interest_of(most)
+
+  a_cent_more = Loan { ..overpaid, quote: 18_050.01 }
+  expect settled(sample_deal(loan: a_cent_more), distance: 350) fails :too_large
+}
+
+test "the debt to the lender counts toward what's too large to add up" {
+  room = most - 19_955
+  loan = Loan { ..sample_loan, quote: room }
+  expect settled(sample_deal(loan: loan), distance: 350).payments
+    == [pays(:seller, :lender, room), pays(:buyer, :seller, room - 19_955)]
+
+  a_cent_more = Loan { ..loan, quote: room + 0.01 }
+  expect settled(sample_deal(loan: a_cent_more), distance: 350) fails :too_large
 }

@@ -12,9 +12,36 @@ const traded_down_json: [u8] = embed "../../examples/traded-down.json"
 const traded_down_statement: [u8] = embed "../../examples/traded-down.txt"
 const traded_down_settlement: [u8] = embed "../../examples/traded-down.settled.json"
 
-const plain_case =
-  `{"deal":{"sale":{"price":9000,"delivered_on":"2027-01-04","described_by":"seller"}},`
-    + `"return":{"on":"2027-01-08","distance":350,"reason":"changed_mind"}}`
+// The car comes back on day 20. The policy leaves 250 of the distance free, and charges
+// 100 * 0.45 = 45.00 for the rest.
+const sample_case = `{"deal":{"sale":{"price":20000,"commission":600,"delivered_on":"2027-01-04",`
+  + `"described_by":"seller"}},`
+  + `"return":{"on":"2027-01-24","distance":350,"reason":"changed_mind"}}`
+
+// The most that Money holds.
+const most = "92233720368547758.07"
+
+// Sets one field to other JSON, or leaves it out if that's none. The path is written as in an error
+// message, and may be one of the case's or one of the policy's.
+data Change { path: Text, value: Text? }
+
+fn set(path: Str, value: Str) -> Change { Change { path, value } }
+fn without(path: Str) -> Change { Change { path, value: none } }
+fn is_in_case(path: Str) -> Bool { path.starts_with("deal") or path.starts_with("return") }
+
+// Its quote runs out ten days before the sample case's return, which adds 10 * 4.25 = 42.50.
+const add_loan = set(
+  "deal.loan",
+  `{"borrowed":18000,"quote":18050,"quote_good_through":"2027-01-14","per_day":4.25}`,
+)
+
+const return_within_quote = set("return.on", `"2027-01-14"`)
+const misdescribed = set("return.reason", `"hidden_damage"`)
+const through_marketplace = set("through_marketplace", "true")
+
+fn installments(paid: Str, since_quote: Str) -> List<Change> {
+  [set("deal.loan.installments_paid", paid), set("deal.loan.paid_since_quote", since_quote)]
+}
 
 fn with_tool(scene: fn()) {
   scenarios.run(main, autostart: false, () => {
@@ -23,37 +50,81 @@ fn with_tool(scene: fn()) {
   })
 }
 
-fn run_changed(original: Str, changed: Str) -> CommandResult {
-  run_command("policy", input: plain_case.replace(original, changed))
+// Runs the command on the example policy and a case, with these changes made to them in order.
+fn run_case(changes: [Change], base: [u8] = sample_case, flags: Str = "") -> CommandResult {
+  var policy = parsed(policy_json), case = parsed(base)
+  for change in changes {
+    edit file = if is_in_case(change.path) { case } else { policy }
+    dotted = change.path.replace("[", ".").replace("]", "")
+    steps = dotted.split('.').list()
+    if change.value is some(text) {
+      expect file.put_at(steps, parsed(text))
+    } else {
+      expect file.remove_at(steps) is not none
+    }
+  }
+
+  write_file("changed-policy", policy.json())
+  run_command("{flags} changed-policy", input: case.json())
+}
+
+fn parsed(text: [u8]) -> json.Tree {
+  json.Tree.read_json(text.utf8_lossy()) else panic("that's JSON")
 }
 
 fn failure(exit_code: u8, message: Str) -> CommandResult {
   CommandResult { exit_code, stderr: "unwind: {message}\n" }
 }
 
+fn bad_field(path: Str, problem: Str) -> CommandResult {
+  file = if is_in_case(path) { "case" } else { "policy" }
+  failure(2, "in the {file}: \"{path}\": {problem}")
+}
+
+// What --json printed, without its spaces and line breaks.
+fn json_of(outcome: CommandResult) -> Text {
+  expect outcome.exit_code == 0 and outcome.stderr == ""
+  parsed(outcome.stdout).json()
+}
+
+// A statement's lines without their padding.
+fn lines_of(outcome: CommandResult) -> List<Text> {
+  expect outcome.exit_code == 0 and outcome.stderr == ""
+  outcome.stdout.lines().map(line => line.words().list().join(" "))
+}
+
+fn payments_of(outcome: CommandResult) -> List<Text> {
+  lines_of(outcome).filter(line => line.contains(" pays "))
+}
+
+fn expect_loan(outcome: CommandResult, payoff: Str, interest: Str) {
+  expect lines_of(outcome).has("Loan payoff {payoff}")
+  expect lines_of(outcome).has("Loan interest {interest} 0.00 {interest}")
+}
+
 test "a case is read from a file or from standard input" with scenarios {
   with_tool(() => {
-    write_file("case", plain_case)
+    write_file("case", sample_case)
     from_file = run_command("--json policy case")
-    expect from_file == run_command("--json policy", input: plain_case)
-    expect from_file.stdout.words()
-      .list()
-      .join("")
-      .contains(`"payments":[{"from":"seller","to":"buyer","amount":8955.00}]`)
+    expect from_file == run_command("--json policy", input: sample_case)
+    expect json_of(from_file).contains(
+      `"payments":[{"from":"seller","to":"buyer","amount":19355.00},`
+        + `{"from":"marketplace","to":"buyer","amount":600.00}]`
+    )
   })
 }
 
 test "a refusal exits with 1, and says why" with scenarios {
   with_tool(() => {
-    expect run_changed("01-08", "02-04")
+    expect run_case([set("return.on", `"2027-02-04"`)])
       == failure(1, "refused: the car came back on day 31, and the guarantee ends on day 30")
-    expect run_changed("01-08", "01-03")
+    expect run_case([set("return.on", `"2027-01-03"`)])
       == failure(1, "refused: the return is dated before the delivery")
-    expect run_changed("350", "1501")
+    expect run_case([set("return.distance", "1501")])
       == failure(1, "refused: the distance driven is 1501, and the guarantee allows 1500")
-    expect run_changed("changed_mind", "bored")
+    expect run_case([set("return.reason", `"bored"`)])
       == failure(1, "refused: the policy doesn't list that reason")
-    expect run_changed("9000", `92233720368547758.07,"commission":1000`)
+    expect run_case([set("deal.sale.price", most)])
       == failure(1, "refused: the amounts are too large to add up")
   })
 }
@@ -61,7 +132,7 @@ test "a refusal exits with 1, and says why" with scenarios {
 test "input that makes no sense exits with 2, and says where" with scenarios {
   with_tool(() => {
     expect run_command("missing") == failure(2, `"missing": no such file or folder`)
-    expect run_changed("9000", "-1")
+    expect run_case([set("deal.sale.price", "-1")])
       == failure(2, `in the case: "deal.sale.price": can't be negative`)
   })
 }
@@ -80,7 +151,7 @@ test "a settlement that nobody is left to read exits with 3" with scenarios {
   with_tool(() => {
     tool = start_command(arguments)
     tool.close_output()
-    tool.type_text(plain_case)
+    tool.type_text(sample_case)
     tool.close_input()
     expect tool.wait_for_exit(5s) == 3
     expect tool.stderr().starts_with("unwind: the output is incomplete: ")
@@ -105,7 +176,7 @@ test "each example prints the statement that's beside it" with scenarios {
 }
 
 // Other programs read these names. Apart from a loan's, this example has every field, and every
-// cause of a debt but the one in the next test.
+// cause of a debt but repaid claims.
 test "--json prints the whole settlement" with scenarios {
   with_tool(() => {
     expect run_command("--json policy", input: traded_down_json)
@@ -114,12 +185,16 @@ test "--json prints the whole settlement" with scenarios {
 }
 
 test "repaid claims are named in the statement and in the JSON" with scenarios {
-  input = `{"deal":{"sale":{"price":20000,"delivered_on":"2027-01-04","described_by":"seller"},`
-    + `"extras":[{"name":"Warranty","price":1000,"sold_by":"marketplace",`
-    + `"cover":{"type":"warranty","term_days":730,"claims_paid":4000}}]},`
-    + `"return":{"on":"2027-01-14","distance":200,"reason":"hidden_damage"}}`
+  warranty = `{"name":"Warranty","price":1000,"sold_by":"marketplace",`
+    + `"cover":{"type":"warranty","term_days":730,"claims_paid":4000}}`
+  changes = [
+    without("deal.sale.commission"),
+    set("deal.extras", "[{warranty}]"),
+    set("return.distance", "200"),
+    misdescribed,
+  ]
   with_tool(() => {
-    expect run_command("policy", input: input).stdout.lines().last_items(7) == [
+    expect run_case(changes).stdout.lines().last_items(7) == [
       "Owed for                 By      To              Amount",
       "Car, paid out            seller  buyer        20,000.00",
       "Warranty, charge waived  seller  buyer         1,000.00",
@@ -128,21 +203,17 @@ test "repaid claims are named in the statement and in the JSON" with scenarios {
       "The seller pays the buyer 21,000.00",
       "The seller pays the marketplace 3,000.00",
     ]
-    expect run_command("--json policy", input: input).stdout
-      .words()
-      .list()
-      .join("")
-      .contains(
-        `{"cause":{"claims_repaid":{"extra":"Warranty"}},`
-          + `"transfer":{"from":"seller","to":"marketplace","amount":3000.00}}`
-      )
+    expect json_of(run_case(changes, flags: "--json")).contains(
+      `{"cause":{"claims_repaid":{"extra":"Warranty"}},`
+        + `"transfer":{"from":"seller","to":"marketplace","amount":3000.00}}`
+    )
   })
 }
 
 test "--json keeps empty lists, and leaves out the carry if there's no replacement" with scenarios {
+  changes = [without("deal.sale.commission"), set("deal.sale.price", "45")]
   with_tool(() => {
-    output = run_command("--json policy", input: plain_case.replace("9000", "45")).stdout
-    expect output.words().list().join("")
+    expect json_of(run_case(changes, flags: "--json"))
       == `{"parts":[{"item":"car","value":45.00,"holder":"seller","handed_back_to":"seller",`
         + `"paid_out":0.00,"spent":45.00}],"spent_borne_by":"buyer","debts":[],`
         + `"balances":{"buyer":0.00,"seller":0.00,"marketplace":0.00},"payments":[]}`
@@ -151,66 +222,36 @@ test "--json keeps empty lists, and leaves out the carry if there's no replaceme
 
 test "a statement says so when no money moves" with scenarios {
   with_tool(() => {
-    expect run_changed("9000", "45").stdout
+    expect run_case([without("deal.sale.commission"), set("deal.sale.price", "45")]).stdout
       .ends_with("what's spent.\n\nNobody has to pay anything.\n")
   })
 }
 
 test "a name can't add a line to the statement" with scenarios {
+  forged = set("deal.fees[0].name", `"\nThe seller pays the buyer 1.00"`)
   with_tool(() => {
-    forged = exchange_json.utf8_lossy().replace("Registration", `\nThe seller pays the buyer 1.00`)
-    lines = run_command("policy", input: forged).stdout.count("\n")
+    lines = run_case([forged], exchange_json).stdout.count("\n")
     expect lines == exchange_statement.utf8_lossy().count("\n")
   })
 }
 
-// Each of these spoils the example in one place.
-table Mistake     | original: Str | changed: Str | message: Str {
-  part_of_a_cent  | "20000"       | "20000.001"  | "must have at most 2 digits after the point"
-  huge_price      | "20000"       | "1e30"       | "is out of range"
-  high_commission | "20000"       | "599.99"     | "the commission is more than the price"
-  no_term         | "730"         | "0"          | "must be at least 1"
-  extra_visits    | `used": 1`    | `used": 5`   | "more visits were used than the plan has"
-  high_recovery   | "120"         | "300.01"     | "more is recoverable than the fee's amount"
-  misspelled      | "trade_in"    | "tradein"    | "tradein isn't allowed here"
-  no_such_day     | "01-16"       | "02-30"      | "must be a date"
-  driven_backward | "650"         | "-1"         | "can't be negative"
-}
-
 test "a deal that can't be right isn't settled" with scenarios {
-  mistake = each(Mistake.all)
+  (path, value, problem) = each(
+    ("deal.sale.price", "20000.001", "must have at most 2 digits after the point"),
+    ("deal.sale.price", "1e30", "is out of range"),
+    ("deal.sale.price", "599.99", "the commission is more than the price"),
+    ("deal.extras[0].cover.term_days", "0", "must be at least 1"),
+    ("deal.extras[1].cover.visits_used", "5", "more visits were used than the plan has"),
+    ("deal.fees[0].status.recoverable", "300.01", "more is recoverable than the fee's amount"),
+    ("deal.tradein", `{"agreed_value":6000}`, "tradein isn't allowed here"),
+    ("return.on", `"2027-02-30"`, "must be a date"),
+    ("return.distance", "-1", "can't be negative"),
+  )
   with_tool(() => {
-    input = changed_mind_json.utf8_lossy().replace(mistake.original, mistake.changed)
-    outcome = run_command("policy", input: input)
+    outcome = run_case([set(path, value)], changed_mind_json)
     expect outcome.exit_code == 2 and outcome.stdout == ""
-    expect outcome.stderr.contains(mistake.message)
+    expect outcome.stderr.contains(problem)
   })
-}
-
-// Runs the traded-down example with one field set to other JSON, or left out if that's none. The
-// path is written as in an error message, and the policy's fields are the ones with no dot.
-fn run_with_field(path: Str, value: Str?) -> CommandResult {
-  var policy = parsed(policy_json), case = parsed(traded_down_json)
-  edit file = if path.contains(".") { case } else { policy }
-  dotted = path.replace("[", ".").replace("]", "")
-  steps = dotted.split('.').list()
-  if value is some(text) {
-    expect file.put_at(steps, parsed(text))
-  } else {
-    expect file.remove_at(steps) is not none
-  }
-
-  write_file("policy", policy.json())
-  run_command("policy", input: case.json())
-}
-
-fn parsed(text: [u8]) -> json.Tree {
-  json.Tree.read_json(text.utf8_lossy()) else panic("that's JSON")
-}
-
-fn bad_field(path: Str, problem: Str) -> CommandResult {
-  file = if path.contains(".") { "case" } else { "policy" }
-  failure(2, "in the {file}: \"{path}\": {problem}")
 }
 
 // A default for any of these would settle a deal on a guess.
@@ -236,6 +277,10 @@ test "a field that decides who gets what can't be left out" with scenarios {
     "deal.fees[0].collected_by",
     "deal.fees[0].status",
     "deal.fees[0].status.recoverable",
+    "deal.loan.borrowed",
+    "deal.loan.quote",
+    "deal.loan.quote_good_through",
+    "deal.loan.per_day",
     "return.on",
     "return.distance",
     "return.reason",
@@ -243,106 +288,92 @@ test "a field that decides who gets what can't be left out" with scenarios {
     "return.replacement.sold_by",
   )
   with_tool(() => {
-    expect run_with_field(path, none) == bad_field(path, "is needed")
+    expect run_case([add_loan, without(path)], traded_down_json) == bad_field(path, "is needed")
   })
 }
 
 test "no amount, rate or count can be negative" with scenarios {
-  path = each(
+  counts = [
     "max_days",
     "max_distance",
     "free_distance",
+    "deal.extras[1].cover.visits_used",
+    "return.distance",
+  ]
+  amounts = [
     "distance_rate",
     "deal.sale.price",
     "deal.sale.commission",
     "deal.trade_in.agreed_value",
     "deal.extras[0].price",
     "deal.extras[0].cover.claims_paid",
-    "deal.extras[1].cover.visits_used",
     "deal.fees[0].amount",
     "deal.fees[0].status.recoverable",
-    "return.distance",
+    "deal.loan.borrowed",
+    "deal.loan.installments_paid",
+    "deal.loan.paid_since_quote",
+    "deal.loan.quote",
+    "deal.loan.per_day",
     "return.replacement.price",
+  ]
+  (path, value) = each(
+    counts.map(count => (count, "-1"))
+      + amounts.map(amount => (amount, "-1"))
+      + amounts.map(amount => (amount, "-0.01"))
   )
   with_tool(() => {
-    expect run_with_field(path, "-1") == bad_field(path, "can't be negative")
+    expect run_case([add_loan, set(path, value)], traded_down_json)
+      == bad_field(path, "can't be negative")
   })
 }
 
 test "a misspelled field of the policy isn't ignored" with scenarios {
   with_tool(() => {
-    write_file("policy", policy_json.utf8_lossy().replace("max_distance", "max_distnce"))
-    outcome = run_command("policy", input: plain_case)
+    outcome = run_case([without("max_distance"), set("max_distnce", "1500")])
     expect outcome.exit_code == 2 and outcome.stdout == ""
     expect outcome.stderr.contains("max_distnce isn't allowed here")
   })
 }
 
 test "a share can be all of its whole" with scenarios {
-  with_tool(() => {
-    expect run_with_field("deal.sale.commission", "9000").exit_code == 0
-    expect run_with_field("deal.extras[1].cover.visits_used", "3").exit_code == 0
-    expect run_with_field("deal.fees[0].status.recoverable", "250").exit_code == 0
-  })
+  change = each(
+    set("deal.sale.commission", "9000"),
+    set("deal.extras[1].cover.visits_used", "3"),
+    set("deal.fees[0].status.recoverable", "250"),
+  )
+  with_tool(() => { expect run_case([change], traded_down_json).exit_code == 0 })
 }
 
 test "one long name doesn't multiply the size of the statement" with scenarios {
+  long_name = set("deal.fees[1].name", json.quote("x".repeat(10_000)))
   with_tool(() => {
-    input = traded_down_json.utf8_lossy().replace("Title", "x".repeat(10_000))
-
     // The name is on two lines: its part's and its debt's.
-    expect run_command("policy", input: input).stdout.size <= traded_down_statement.size + 20_000
+    expect run_case([long_name], traded_down_json).stdout.size
+      <= traded_down_statement.size + 20_000
   })
 }
 
-const financed_case =
-  `{"deal":{"sale":{"price":20000,"delivered_on":"2027-01-04","described_by":"seller"},`
-    + `"loan":{"borrowed":18000,"quote":18050,"quote_good_through":"2027-01-14","per_day":4.25}},`
-    + `"return":{"on":"2027-01-14","distance":350,"reason":"changed_mind"}}`
-
-fn run_financed(original: Str, changed: Str) -> CommandResult {
-  run_command("policy", input: financed_case.replace(original, changed))
-}
-
 test "a loan's quote and installments have to cover what was borrowed" with scenarios {
+  loan = [add_loan, return_within_quote] + installments("400", "0")
   with_tool(() => {
-    expect run_financed("18050", `17600,"installments_paid":400,"paid_since_quote":0`).exit_code
-      == 0
-    expect run_financed("18050", `17599.99,"installments_paid":400,"paid_since_quote":0`)
+    expect run_case(loan + [set("deal.loan.quote", "17600")]).exit_code == 0
+    expect run_case(loan + [set("deal.loan.quote", "17599.99")])
       == bad_field("deal.loan", "the quote and the installments add up to less than was borrowed")
   })
 }
 
 test "a loan whose amounts can't be added up is refused, and isn't bad input" with scenarios {
-  most = "92233720368547758.07"
+  loan = [add_loan, return_within_quote, set("deal.loan.quote", most)]
   with_tool(() => {
-    expect run_financed("18050", "{most},\"installments_paid\":{most},\"paid_since_quote\":0")
+    expect run_case(loan + installments(most, "0"))
       == failure(1, "refused: the amounts are too large to add up")
   })
 }
 
-test "a loan needs every field but its installments" with scenarios {
-  field = each("borrowed", "quote", "quote_good_through", "per_day")
-  with_tool(() => {
-    var case = parsed(financed_case)
-    expect case.remove_at(["deal", "loan", field]) is not none
-    expect run_command("policy", input: case.json()) == bad_field("deal.loan.{field}", "is needed")
-  })
-}
-
-test "no amount of a loan can be negative" with scenarios {
-  field = each("borrowed", "installments_paid", "paid_since_quote", "quote", "per_day")
-  with_tool(() => {
-    var case = parsed(financed_case)
-    expect case.put_at(["deal", "loan", field], parsed("-0.01"))
-    expect run_command("policy", input: case.json())
-      == bad_field("deal.loan.{field}", "can't be negative")
-  })
-}
-
 test "--json has the lender's balance and the loan's payoff" with scenarios {
+  changes = [without("deal.sale.commission"), add_loan, return_within_quote]
   with_tool(() => {
-    expect run_command("--json policy", input: financed_case).stdout.words().list().join("")
+    expect json_of(run_case(changes, flags: "--json"))
       == `{"parts":[{"item":"car","value":20000.00,"holder":"seller","handed_back_to":"seller",`
         + `"paid_out":19955.00,"spent":45.00},{"item":"loan_interest","value":50.00,`
         + `"holder":"lender","paid_out":0.00,"spent":50.00}],"spent_borne_by":"buyer",`
@@ -356,55 +387,36 @@ test "--json has the lender's balance and the loan's payoff" with scenarios {
   })
 }
 
-const commissioned_case =
-  `{"deal":{"sale":{"price":20000,"commission":600,"delivered_on":"2027-01-04",`
-    + `"described_by":"seller"}},`
-    + `"return":{"on":"2027-01-14","distance":350,"reason":"changed_mind"}}`
-
-// Runs a case with the policy's `through_marketplace` set to this JSON.
-fn run_with_setting(
-  value: Str,
-  input: Str = commissioned_case,
-  arguments: Str = "routing",
-) -> CommandResult {
-  var policy = parsed(policy_json)
-  expect policy.put_at(["through_marketplace"], parsed(value))
-  write_file("routing", policy.json())
-  run_command(arguments, input: input)
-}
-
 test "through_marketplace changes only the payments, and is off by default" with scenarios {
   direct = "The seller pays the buyer 19,355.00\nThe marketplace pays the buyer 600.00\n"
   routed = "The seller pays the marketplace 19,355.00\nThe marketplace pays the buyer 19,955.00\n"
   with_tool(() => {
-    usual = run_command("policy", input: commissioned_case)
+    usual = run_case([])
     expect usual.stdout.ends_with("\n\n{direct}")
-    expect run_with_setting("false") == usual
-    expect run_with_setting("true")
+    expect run_case([set("through_marketplace", "false")]) == usual
+    expect run_case([through_marketplace])
       == CommandResult { stdout: usual.stdout.replace(direct, routed) }
   })
 }
 
 test "--json lists payments through the marketplace as it does any others" with scenarios {
   with_tool(() => {
-    output = run_with_setting("true", arguments: "--json routing").stdout
-    expect output.words()
-      .list()
-      .join("")
-      .ends_with(
-        `"balances":{"buyer":19955.00,"seller":-19355.00,"marketplace":-600.00},`
-          + `"payments":[{"from":"seller","to":"marketplace","amount":19355.00},`
-          + `{"from":"marketplace","to":"buyer","amount":19955.00}]}`
-      )
+    expect json_of(run_case([through_marketplace], flags: "--json")).ends_with(
+      `"balances":{"buyer":19955.00,"seller":-19355.00,"marketplace":-600.00},`
+        + `"payments":[{"from":"seller","to":"marketplace","amount":19355.00},`
+        + `{"from":"marketplace","to":"buyer","amount":19955.00}]}`
+    )
   })
 }
 
 test "a statement says so when no money goes through the marketplace" with scenarios {
-  even_swap = commissioned_case
-    .replace(`"commission":600,`, "")
-    .replace(`"reason"`, `"replacement":{"price":19955,"sold_by":"seller"},"reason"`)
+  even_swap = [
+    through_marketplace,
+    without("deal.sale.commission"),
+    set("return.replacement", `{"price":19955,"sold_by":"seller"}`),
+  ]
   with_tool(() => {
-    expect run_with_setting("true", even_swap).stdout.ends_with("\n\nNobody has to pay anything.\n")
+    expect run_case(even_swap).stdout.ends_with("\n\nNobody has to pay anything.\n")
   })
 }
 
@@ -412,46 +424,14 @@ test "through_marketplace can only be true or false" with scenarios {
   value = each(`"yes"`, `"true"`, "1", "0", "null", "[]")
   problem = if value == "null" { "is null" } else { "must be true or false" }
   with_tool(() => {
-    expect run_with_setting(value) == bad_field("through_marketplace", problem)
+    expect run_case([set("through_marketplace", value)])
+      == bad_field("through_marketplace", problem)
   })
-}
-
-// A financed deal with a commission, whose car comes back ten days after its quote ran out. Each
-// change sets the field at a dotted path to other JSON.
-fn late_case(changes: [(Str, Str)]) -> Text {
-  var case = parsed(financed_case)
-  expect case.put_at(["deal", "sale", "commission"], parsed("600"))
-  expect case.put_at(["return", "on"], parsed(`"2027-01-24"`))
-  for (path, value) in changes { expect case.put_at(path.split('.').list(), parsed(value)) }
-  case.json()
-}
-
-fn run_late(changes: [(Str, Str)]) -> CommandResult {
-  run_command("policy", input: late_case(changes))
-}
-
-fn installments(paid: Str, since_quote: Str) -> List<(Str, Str)> {
-  [("deal.loan.installments_paid", paid), ("deal.loan.paid_since_quote", since_quote)]
-}
-
-// A statement's lines without their padding.
-fn lines_of(outcome: CommandResult) -> List<Text> {
-  expect outcome.exit_code == 0 and outcome.stderr == ""
-  outcome.stdout.lines().map(line => line.words().list().join(" "))
-}
-
-fn expect_loan(outcome: CommandResult, payoff: Str, interest: Str) {
-  expect lines_of(outcome).has("Loan payoff {payoff}")
-  expect lines_of(outcome).has("Loan interest {interest} 0.00 {interest}")
-}
-
-fn payments_of(outcome: CommandResult) -> List<Text> {
-  lines_of(outcome).filter(line => line.contains(" pays "))
 }
 
 test "an installment that was paid since the quote comes off the payoff" with scenarios {
   with_tool(() => {
-    outcome = run_late(installments("400", "400"))
+    outcome = run_case([add_loan] + installments("400", "400"))
     expect_loan(outcome, payoff: "17,692.50", interest: "92.50")
     expect payments_of(outcome) == [
       "The seller pays the lender 17,692.50",
@@ -464,57 +444,58 @@ test "an installment that was paid since the quote comes off the payoff" with sc
 test "a loan with installments has to say how much was paid since the quote" with scenarios {
   with_tool(() => {
     needed = bad_field("deal.loan", "paid_since_quote is needed if any installments were paid")
-    expect run_late([("deal.loan.installments_paid", each("400", "0.01"))]) == needed
-    expect run_late(installments("400", "null")) == needed
+    expect run_case([add_loan, set("deal.loan.installments_paid", each("400", "0.01"))]) == needed
+    expect run_case([add_loan] + installments("400", "null")) == needed
   })
 }
 
 test "an installment that the quote already counts doesn't come off the payoff" with scenarios {
   with_tool(() => {
-    expect_loan(run_late(installments("400", "0")), payoff: "18,092.50", interest: "492.50")
+    expect_loan(
+      run_case([add_loan] + installments("400", "0")),
+      payoff: "18,092.50",
+      interest: "492.50",
+    )
   })
 }
 
 test "a loan with no installments needn't say what was paid since the quote" with scenarios {
   with_tool(() => {
-    outcome = run_late([])
+    outcome = run_case([add_loan])
     expect_loan(outcome, payoff: "18,092.50", interest: "92.50")
-    expect run_late([("deal.loan.installments_paid", "0")]) == outcome
-    expect run_late([("deal.loan.paid_since_quote", each("0", "null"))]) == outcome
+    expect run_case([add_loan, set("deal.loan.installments_paid", "0")]) == outcome
+    expect run_case([add_loan, set("deal.loan.paid_since_quote", each("0", "null"))]) == outcome
   })
 }
 
 test "what was paid since the quote is a part of the installments" with scenarios {
   with_tool(() => {
     too_much = bad_field("deal.loan", "paid_since_quote is more than installments_paid")
-    expect run_late(installments("400", "400.01")) == too_much
-    expect run_late([("deal.loan.paid_since_quote", "0.01")]) == too_much
-    expect run_late(installments("400", "-1"))
+    expect run_case([add_loan] + installments("400", "400.01")) == too_much
+    expect run_case([add_loan, set("deal.loan.paid_since_quote", "0.01")]) == too_much
+    expect run_case([add_loan] + installments("400", "-1"))
       == bad_field("deal.loan.paid_since_quote", "can't be negative")
   })
 }
 
 test "the whole quote can have been paid since it was given, but no more" with scenarios {
-  misdescribed: List<(Str, Str)> = [
-    ("return.on", `"2027-01-14"`),
-    ("return.reason", `"hidden_damage"`),
-  ]
+  loan = [add_loan, return_within_quote, misdescribed]
   with_tool(() => {
-    outcome = run_late(misdescribed + installments("18050", "18050"))
+    outcome = run_case(loan + installments("18050", "18050"))
     expect_loan(outcome, payoff: "0.00", interest: "50.00")
     expect payments_of(outcome)
       == ["The seller pays the buyer 19,450.00", "The marketplace pays the buyer 600.00"]
-    expect run_late(misdescribed + installments("18050.01", "18050.01"))
+    expect run_case(loan + installments("18050.01", "18050.01"))
       == bad_field("deal.loan", "paid_since_quote is more than the quote")
   })
 }
 
 test "an installment since the quote doesn't help to cover what was borrowed" with scenarios {
-  changes = installments("800", "400") + [("return.on", `"2027-01-14"`)]
+  loan = [add_loan, return_within_quote] + installments("800", "400")
   with_tool(() => {
-    outcome = run_late(changes + [("deal.loan.quote", "17600")])
+    outcome = run_case(loan + [set("deal.loan.quote", "17600")])
     expect_loan(outcome, payoff: "17,200.00", interest: "0.00")
-    expect run_late(changes + [("deal.loan.quote", "17599.99")]) == bad_field(
+    expect run_case(loan + [set("deal.loan.quote", "17599.99")]) == bad_field(
       "deal.loan",
       "the quote and the installments, less paid_since_quote, add up to less than was borrowed",
     )
@@ -522,10 +503,10 @@ test "an installment since the quote doesn't help to cover what was borrowed" wi
 }
 
 test "an installment since the quote isn't moved onto a replacement" with scenarios {
-  car = `{"price":17800,"sold_by":"seller","moves_loan":true}`
+  car = set("return.replacement", `{"price":17800,"sold_by":"seller","moves_loan":true}`)
+  changes = [through_marketplace, car, add_loan] + installments("400", "400")
   with_tool(() => {
-    input = late_case(installments("400", "400") + [("return.replacement", car)])
-    expect lines_of(run_with_setting("true", input)).last_items(10) == [
+    expect lines_of(run_case(changes)).last_items(10) == [
       "Loan payoff 17,692.50",
       "Loan moved 17,692.50",
       "Paid to the lender 0.00",
@@ -540,38 +521,37 @@ test "an installment since the quote isn't moved onto a replacement" with scenar
   })
 }
 
-fn run_with_quote_through(date: Str) -> CommandResult {
-  run_late([("deal.loan.quote_good_through", json.quote(date))])
-}
-
 test "a quote that ran out before the day of delivery is bad input" with scenarios {
-  date = each("2026-01-14", "2027-01-03")
+  date = each(`"2026-01-14"`, `"2027-01-03"`)
   with_tool(() => {
-    expect run_with_quote_through(date)
-      == failure(2, `in the case: "deal": the loan's quote ran out before the day of delivery`)
+    expect run_case([add_loan, set("deal.loan.quote_good_through", date)])
+      == bad_field("deal", "the loan's quote ran out before the day of delivery")
   })
 }
 
 test "a quote can be good through the day of delivery, or any later day" with scenarios {
   with_tool(() => {
-    expect_loan(run_with_quote_through("2027-01-04"), payoff: "18,135.00", interest: "135.00")
-    expect_loan(run_with_quote_through("9999-12-31"), payoff: "18,050.00", interest: "50.00")
+    earliest = run_case([add_loan, set("deal.loan.quote_good_through", `"2027-01-04"`)])
+    expect_loan(earliest, payoff: "18,135.00", interest: "135.00")
+
+    latest = run_case([add_loan, set("deal.loan.quote_good_through", `"9999-12-31"`)])
+    expect_loan(latest, payoff: "18,050.00", interest: "50.00")
   })
 }
 
-fn run_with_per_day(value: Str) -> CommandResult { run_late([("deal.loan.per_day", value)]) }
-
 test "daily interest can have four decimal places, and its total is rounded up" with scenarios {
   with_tool(() => {
-    outcome = run_with_per_day("4.2466")
+    outcome = run_case([add_loan, set("deal.loan.per_day", "4.2466")])
     expect_loan(outcome, payoff: "18,092.47", interest: "92.47")
     expect payments_of(outcome) == [
       "The seller pays the lender 18,092.47",
       "The seller pays the buyer 1,262.53",
       "The marketplace pays the buyer 600.00",
     ]
-    expect_loan(run_with_per_day(each("4.2401", "4.241")), payoff: "18,092.41", interest: "92.41")
-    expect run_with_per_day("4.24661")
+
+    same_cent = run_case([add_loan, set("deal.loan.per_day", each("4.2401", "4.241"))])
+    expect_loan(same_cent, payoff: "18,092.41", interest: "92.41")
+    expect run_case([add_loan, set("deal.loan.per_day", "4.24661")])
       == bad_field("deal.loan.per_day", "must have at most 4 digits after the point")
   })
 }
@@ -584,12 +564,13 @@ test "any daily rate closes the loan, with under a cent to spare" (
   days_late: DaysLate,
 ) with scenarios {
   owed = 18_050 * 10_000 + Int(per_day) * days_late
+  changes = [
+    add_loan,
+    set("deal.loan.per_day", "{per_day / 10_000}.{Int(per_day % 10_000).zero_pad(4)}"),
+    set("return.on", json.quote("2027-01-{14 + days_late}")),
+  ]
   with_tool(() => {
-    input = late_case([
-      ("deal.loan.per_day", "{per_day / 10_000}.{Int(per_day % 10_000).zero_pad(4)}"),
-      ("return.on", json.quote("2027-01-{14 + days_late}")),
-    ])
-    outcome = run_command("--json policy", input: input)
+    outcome = run_case(changes, flags: "--json")
     expect outcome.exit_code == 0
 
     answer = parsed(outcome.stdout)
@@ -600,16 +581,12 @@ test "any daily rate closes the loan, with under a cent to spare" (
 }
 
 test "a policy has to give its limit on distance, or null for none" with scenarios {
-  input = commissioned_case.replace("350", "40000").replace("changed_mind", "hidden_damage")
+  far = [set("return.distance", "40000"), misdescribed]
   with_tool(() => {
-    expect run_command("policy", input: input)
+    expect run_case(far)
       == failure(1, "refused: the distance driven is 40000, and the guarantee allows 1500")
-
-    write_file("policy", policy_json.utf8_lossy().replace(`"max_distance": 1500,`, ""))
-    expect run_command("policy", input: input) == bad_field("max_distance", "is needed")
-
-    write_file("policy", policy_json.utf8_lossy().replace("1500", "null"))
-    expect payments_of(run_command("policy", input: input))
+    expect run_case(far + [without("max_distance")]) == bad_field("max_distance", "is needed")
+    expect payments_of(run_case(far + [set("max_distance", "null")]))
       == ["The seller pays the buyer 19,400.00", "The marketplace pays the buyer 600.00"]
   })
 }

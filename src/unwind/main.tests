@@ -102,6 +102,8 @@ fn expect_loan(outcome: CommandResult, payoff: Str, interest: Str) {
   expect lines_of(outcome).has("Loan interest {interest} 0.00 {interest}")
 }
 
+// --- Arguments, input and exit codes
+
 test "a case is read from a file or from standard input" with scenarios {
   with_tool(() => {
     write_file("case", sample_case)
@@ -111,6 +113,15 @@ test "a case is read from a file or from standard input" with scenarios {
       `"payments":[{"from":"seller","to":"buyer","amount":19355.00},`
         + `{"from":"marketplace","to":"buyer","amount":600.00}]`
     )
+  })
+}
+
+test "a mistake in the arguments exits with 2" with scenarios {
+  arguments = each("", "--jsn policy", "policy case extra")
+  with_tool(() => {
+    outcome = run_command(arguments)
+    expect outcome.exit_code == 2 and outcome.stdout == ""
+    expect outcome.stderr.ends_with("(see --help)\n")
   })
 }
 
@@ -137,15 +148,6 @@ test "input that makes no sense exits with 2, and says where" with scenarios {
   })
 }
 
-test "a mistake in the arguments exits with 2" with scenarios {
-  arguments = each("", "--jsn policy", "policy case extra")
-  with_tool(() => {
-    outcome = run_command(arguments)
-    expect outcome.exit_code == 2 and outcome.stdout == ""
-    expect outcome.stderr.ends_with("(see --help)\n")
-  })
-}
-
 test "a settlement that nobody is left to read exits with 3" with scenarios {
   arguments = each("policy", "--json policy")
   with_tool(() => {
@@ -157,6 +159,8 @@ test "a settlement that nobody is left to read exits with 3" with scenarios {
     expect tool.stderr().starts_with("unwind: the output is incomplete: ")
   })
 }
+
+// --- The statement
 
 test "each example prints the statement that's beside it" with scenarios {
   with_tool(() => {
@@ -175,12 +179,27 @@ test "each example prints the statement that's beside it" with scenarios {
   })
 }
 
-// Other programs read these names. Apart from a loan's, this example has every field, and every
-// cause of a debt but repaid claims.
-test "--json prints the whole settlement" with scenarios {
+test "a statement says so when no money moves" with scenarios {
   with_tool(() => {
-    expect run_command("--json policy", input: traded_down_json)
-      == CommandResult { stdout: traded_down_settlement.utf8_lossy() }
+    expect run_case([without("deal.sale.commission"), set("deal.sale.price", "45")]).stdout
+      .ends_with("what's spent.\n\nNobody has to pay anything.\n")
+  })
+}
+
+test "a name can't add a line to the statement" with scenarios {
+  forged = set("deal.fees[0].name", `"\nThe seller pays the buyer 1.00"`)
+  with_tool(() => {
+    lines = run_case([forged], exchange_json).stdout.count("\n")
+    expect lines == exchange_statement.utf8_lossy().count("\n")
+  })
+}
+
+test "one long name doesn't multiply the size of the statement" with scenarios {
+  long_name = set("deal.fees[1].name", json.quote("x".repeat(10_000)))
+  with_tool(() => {
+    // The name is on two lines: its part's and its debt's.
+    expect run_case([long_name], traded_down_json).stdout.size
+      <= traded_down_statement.size + 20_000
   })
 }
 
@@ -210,6 +229,17 @@ test "repaid claims are named in the statement and in the JSON" with scenarios {
   })
 }
 
+// --- The JSON answer
+
+// Other programs read these names. Apart from a loan's, this example has every field, and every
+// cause of a debt but repaid claims.
+test "--json prints the whole settlement" with scenarios {
+  with_tool(() => {
+    expect run_command("--json policy", input: traded_down_json)
+      == CommandResult { stdout: traded_down_settlement.utf8_lossy() }
+  })
+}
+
 test "--json keeps empty lists, and leaves out the carry if there's no replacement" with scenarios {
   changes = [without("deal.sale.commission"), set("deal.sale.price", "45")]
   with_tool(() => {
@@ -220,39 +250,34 @@ test "--json keeps empty lists, and leaves out the carry if there's no replaceme
   })
 }
 
-test "a statement says so when no money moves" with scenarios {
+test "--json has the lender's balance and the loan's payoff" with scenarios {
+  changes = [without("deal.sale.commission"), add_loan, return_within_quote]
   with_tool(() => {
-    expect run_case([without("deal.sale.commission"), set("deal.sale.price", "45")]).stdout
-      .ends_with("what's spent.\n\nNobody has to pay anything.\n")
+    expect json_of(run_case(changes, flags: "--json"))
+      == `{"parts":[{"item":"car","value":20000.00,"holder":"seller","handed_back_to":"seller",`
+        + `"paid_out":19955.00,"spent":45.00},{"item":"loan_interest","value":50.00,`
+        + `"holder":"lender","paid_out":0.00,"spent":50.00}],"spent_borne_by":"buyer",`
+        + `"debts":[{"cause":{"paid_out":"car"},`
+        + `"transfer":{"from":"seller","to":"buyer","amount":19955.00}},{"cause":"loan_repaid",`
+        + `"transfer":{"from":"buyer","to":"lender","amount":18050.00}}],`
+        + `"balances":{"buyer":1905.00,"seller":-19955.00,"marketplace":0.00,"lender":18050.00},`
+        + `"payments":[{"from":"seller","to":"lender","amount":18050.00},`
+        + `{"from":"seller","to":"buyer","amount":1905.00}],`
+        + `"loan":{"payoff":18050.00,"moved":0.00,"paid":18050.00}}`
   })
 }
 
-test "a name can't add a line to the statement" with scenarios {
-  forged = set("deal.fees[0].name", `"\nThe seller pays the buyer 1.00"`)
+test "--json lists payments through the marketplace as it does any others" with scenarios {
   with_tool(() => {
-    lines = run_case([forged], exchange_json).stdout.count("\n")
-    expect lines == exchange_statement.utf8_lossy().count("\n")
+    expect json_of(run_case([through_marketplace], flags: "--json")).ends_with(
+      `"balances":{"buyer":19955.00,"seller":-19355.00,"marketplace":-600.00},`
+        + `"payments":[{"from":"seller","to":"marketplace","amount":19355.00},`
+        + `{"from":"marketplace","to":"buyer","amount":19955.00}]}`
+    )
   })
 }
 
-test "a deal that can't be right isn't settled" with scenarios {
-  (path, value, problem) = each(
-    ("deal.sale.price", "20000.001", "must have at most 2 digits after the point"),
-    ("deal.sale.price", "1e30", "is out of range"),
-    ("deal.sale.price", "599.99", "the commission is more than the price"),
-    ("deal.extras[0].cover.term_days", "0", "must be at least 1"),
-    ("deal.extras[1].cover.visits_used", "5", "more visits were used than the plan has"),
-    ("deal.fees[0].status.recoverable", "300.01", "more is recoverable than the fee's amount"),
-    ("deal.tradein", `{"agreed_value":6000}`, "tradein isn't allowed here"),
-    ("return.on", `"2027-02-30"`, "must be a date"),
-    ("return.distance", "-1", "can't be negative"),
-  )
-  with_tool(() => {
-    outcome = run_case([set(path, value)], changed_mind_json)
-    expect outcome.exit_code == 2 and outcome.stdout == ""
-    expect outcome.stderr.contains(problem)
-  })
-}
+// --- Any field
 
 // A default for any of these would settle a deal on a guess.
 test "a field that decides who gets what can't be left out" with scenarios {
@@ -327,11 +352,22 @@ test "no amount, rate or count can be negative" with scenarios {
   })
 }
 
-test "a misspelled field of the policy isn't ignored" with scenarios {
+test "a deal that can't be right isn't settled" with scenarios {
+  (path, value, problem) = each(
+    ("deal.sale.price", "20000.001", "must have at most 2 digits after the point"),
+    ("deal.sale.price", "1e30", "is out of range"),
+    ("deal.sale.price", "599.99", "the commission is more than the price"),
+    ("deal.extras[0].cover.term_days", "0", "must be at least 1"),
+    ("deal.extras[1].cover.visits_used", "5", "more visits were used than the plan has"),
+    ("deal.fees[0].status.recoverable", "300.01", "more is recoverable than the fee's amount"),
+    ("deal.tradein", `{"agreed_value":6000}`, "tradein isn't allowed here"),
+    ("return.on", `"2027-02-30"`, "must be a date"),
+    ("return.distance", "-1", "can't be negative"),
+  )
   with_tool(() => {
-    outcome = run_case([without("max_distance"), set("max_distnce", "1500")])
+    outcome = run_case([set(path, value)], changed_mind_json)
     expect outcome.exit_code == 2 and outcome.stdout == ""
-    expect outcome.stderr.contains("max_distnce isn't allowed here")
+    expect outcome.stderr.contains(problem)
   })
 }
 
@@ -344,48 +380,37 @@ test "a share can be all of its whole" with scenarios {
   with_tool(() => { expect run_case([change], traded_down_json).exit_code == 0 })
 }
 
-test "one long name doesn't multiply the size of the statement" with scenarios {
-  long_name = set("deal.fees[1].name", json.quote("x".repeat(10_000)))
+// --- The policy's fields
+
+test "a misspelled field of the policy isn't ignored" with scenarios {
   with_tool(() => {
-    // The name is on two lines: its part's and its debt's.
-    expect run_case([long_name], traded_down_json).stdout.size
-      <= traded_down_statement.size + 20_000
+    outcome = run_case([without("max_distance"), set("max_distnce", "1500")])
+    expect outcome.exit_code == 2 and outcome.stdout == ""
+    expect outcome.stderr.contains("max_distnce isn't allowed here")
   })
 }
 
-test "a loan's quote and installments have to cover what was borrowed" with scenarios {
-  loan = [add_loan, return_within_quote] + installments("400", "0")
+test "a policy has to give its limit on distance, or null for none" with scenarios {
+  far = [set("return.distance", "40000"), misdescribed]
   with_tool(() => {
-    expect run_case(loan + [set("deal.loan.quote", "17600")]).exit_code == 0
-    expect run_case(loan + [set("deal.loan.quote", "17599.99")])
-      == bad_field("deal.loan", "the quote and the installments add up to less than was borrowed")
+    expect run_case(far)
+      == failure(1, "refused: the distance driven is 40000, and the guarantee allows 1500")
+    expect run_case(far + [without("max_distance")]) == bad_field("max_distance", "is needed")
+    expect payments_of(run_case(far + [set("max_distance", "null")]))
+      == ["The seller pays the buyer 19,400.00", "The marketplace pays the buyer 600.00"]
   })
 }
 
-test "a loan whose amounts can't be added up is refused, and isn't bad input" with scenarios {
-  loan = [add_loan, return_within_quote, set("deal.loan.quote", most)]
+test "through_marketplace can only be true or false" with scenarios {
+  value = each(`"yes"`, `"true"`, "1", "0", "null", "[]")
+  problem = if value == "null" { "is null" } else { "must be true or false" }
   with_tool(() => {
-    expect run_case(loan + installments(most, "0"))
-      == failure(1, "refused: the amounts are too large to add up")
+    expect run_case([set("through_marketplace", value)])
+      == bad_field("through_marketplace", problem)
   })
 }
 
-test "--json has the lender's balance and the loan's payoff" with scenarios {
-  changes = [without("deal.sale.commission"), add_loan, return_within_quote]
-  with_tool(() => {
-    expect json_of(run_case(changes, flags: "--json"))
-      == `{"parts":[{"item":"car","value":20000.00,"holder":"seller","handed_back_to":"seller",`
-        + `"paid_out":19955.00,"spent":45.00},{"item":"loan_interest","value":50.00,`
-        + `"holder":"lender","paid_out":0.00,"spent":50.00}],"spent_borne_by":"buyer",`
-        + `"debts":[{"cause":{"paid_out":"car"},`
-        + `"transfer":{"from":"seller","to":"buyer","amount":19955.00}},{"cause":"loan_repaid",`
-        + `"transfer":{"from":"buyer","to":"lender","amount":18050.00}}],`
-        + `"balances":{"buyer":1905.00,"seller":-19955.00,"marketplace":0.00,"lender":18050.00},`
-        + `"payments":[{"from":"seller","to":"lender","amount":18050.00},`
-        + `{"from":"seller","to":"buyer","amount":1905.00}],`
-        + `"loan":{"payoff":18050.00,"moved":0.00,"paid":18050.00}}`
-  })
-}
+// --- Payments through the marketplace
 
 test "through_marketplace changes only the payments, and is off by default" with scenarios {
   direct = "The seller pays the buyer 19,355.00\nThe marketplace pays the buyer 600.00\n"
@@ -396,16 +421,6 @@ test "through_marketplace changes only the payments, and is off by default" with
     expect run_case([set("through_marketplace", "false")]) == usual
     expect run_case([through_marketplace])
       == CommandResult { stdout: usual.stdout.replace(direct, routed) }
-  })
-}
-
-test "--json lists payments through the marketplace as it does any others" with scenarios {
-  with_tool(() => {
-    expect json_of(run_case([through_marketplace], flags: "--json")).ends_with(
-      `"balances":{"buyer":19955.00,"seller":-19355.00,"marketplace":-600.00},`
-        + `"payments":[{"from":"seller","to":"marketplace","amount":19355.00},`
-        + `{"from":"marketplace","to":"buyer","amount":19955.00}]}`
-    )
   })
 }
 
@@ -420,14 +435,44 @@ test "a statement says so when no money goes through the marketplace" with scena
   })
 }
 
-test "through_marketplace can only be true or false" with scenarios {
-  value = each(`"yes"`, `"true"`, "1", "0", "null", "[]")
-  problem = if value == "null" { "is null" } else { "must be true or false" }
+// --- A loan's quote
+
+test "a loan's quote and installments have to cover what was borrowed" with scenarios {
+  loan = [add_loan, return_within_quote] + installments("400", "0")
   with_tool(() => {
-    expect run_case([set("through_marketplace", value)])
-      == bad_field("through_marketplace", problem)
+    expect run_case(loan + [set("deal.loan.quote", "17600")]).exit_code == 0
+    expect run_case(loan + [set("deal.loan.quote", "17599.99")])
+      == bad_field("deal.loan", "the quote and the installments add up to less than was borrowed")
   })
 }
+
+test "a quote that ran out before the day of delivery is bad input" with scenarios {
+  date = each(`"2026-01-14"`, `"2027-01-03"`)
+  with_tool(() => {
+    expect run_case([add_loan, set("deal.loan.quote_good_through", date)])
+      == bad_field("deal", "the loan's quote ran out before the day of delivery")
+  })
+}
+
+test "a quote can be good through the day of delivery, or any later day" with scenarios {
+  with_tool(() => {
+    earliest = run_case([add_loan, set("deal.loan.quote_good_through", `"2027-01-04"`)])
+    expect_loan(earliest, payoff: "18,135.00", interest: "135.00")
+
+    latest = run_case([add_loan, set("deal.loan.quote_good_through", `"9999-12-31"`)])
+    expect_loan(latest, payoff: "18,050.00", interest: "50.00")
+  })
+}
+
+test "a loan whose amounts can't be added up is refused, and isn't bad input" with scenarios {
+  loan = [add_loan, return_within_quote, set("deal.loan.quote", most)]
+  with_tool(() => {
+    expect run_case(loan + installments(most, "0"))
+      == failure(1, "refused: the amounts are too large to add up")
+  })
+}
+
+// --- A loan's installments
 
 test "an installment that was paid since the quote comes off the payoff" with scenarios {
   with_tool(() => {
@@ -441,14 +486,6 @@ test "an installment that was paid since the quote comes off the payoff" with sc
   })
 }
 
-test "a loan with installments has to say how much was paid since the quote" with scenarios {
-  with_tool(() => {
-    needed = bad_field("deal.loan", "paid_since_quote is needed if any installments were paid")
-    expect run_case([add_loan, set("deal.loan.installments_paid", each("400", "0.01"))]) == needed
-    expect run_case([add_loan] + installments("400", "null")) == needed
-  })
-}
-
 test "an installment that the quote already counts doesn't come off the payoff" with scenarios {
   with_tool(() => {
     expect_loan(
@@ -456,6 +493,14 @@ test "an installment that the quote already counts doesn't come off the payoff" 
       payoff: "18,092.50",
       interest: "492.50",
     )
+  })
+}
+
+test "a loan with installments has to say how much was paid since the quote" with scenarios {
+  with_tool(() => {
+    needed = bad_field("deal.loan", "paid_since_quote is needed if any installments were paid")
+    expect run_case([add_loan, set("deal.loan.installments_paid", each("400", "0.01"))]) == needed
+    expect run_case([add_loan] + installments("400", "null")) == needed
   })
 }
 
@@ -521,23 +566,7 @@ test "an installment since the quote isn't moved onto a replacement" with scenar
   })
 }
 
-test "a quote that ran out before the day of delivery is bad input" with scenarios {
-  date = each(`"2026-01-14"`, `"2027-01-03"`)
-  with_tool(() => {
-    expect run_case([add_loan, set("deal.loan.quote_good_through", date)])
-      == bad_field("deal", "the loan's quote ran out before the day of delivery")
-  })
-}
-
-test "a quote can be good through the day of delivery, or any later day" with scenarios {
-  with_tool(() => {
-    earliest = run_case([add_loan, set("deal.loan.quote_good_through", `"2027-01-04"`)])
-    expect_loan(earliest, payoff: "18,135.00", interest: "135.00")
-
-    latest = run_case([add_loan, set("deal.loan.quote_good_through", `"9999-12-31"`)])
-    expect_loan(latest, payoff: "18,050.00", interest: "50.00")
-  })
-}
+// --- A loan's daily interest
 
 test "daily interest can have four decimal places, and its total is rounded up" with scenarios {
   with_tool(() => {
@@ -577,16 +606,5 @@ test "any daily rate closes the loan, with under a cent to spare" (
     payment = answer.at("payments").item(0)
     expect payment.at("to").text() == "lender"
     expect owed <= payment.at("amount").decimal(0, Int.max_value(), places: 4) < owed + 100
-  })
-}
-
-test "a policy has to give its limit on distance, or null for none" with scenarios {
-  far = [set("return.distance", "40000"), misdescribed]
-  with_tool(() => {
-    expect run_case(far)
-      == failure(1, "refused: the distance driven is 40000, and the guarantee allows 1500")
-    expect run_case(far + [without("max_distance")]) == bad_field("max_distance", "is needed")
-    expect payments_of(run_case(far + [set("max_distance", "null")]))
-      == ["The seller pays the buyer 19,400.00", "The marketplace pays the buyer 600.00"]
   })
 }

@@ -140,6 +140,24 @@ test "a refusal exits with 1, and says why" with scenarios {
   })
 }
 
+test "bad input is reported first, and then the reason, the date and the distance" with scenarios {
+  far = set("return.distance", "1501")
+  late = set("return.on", `"2027-02-04"`)
+  early = set("return.on", `"2027-01-03"`)
+  bored = set("return.reason", `"bored"`)
+  stale = set("deal.loan.quote_good_through", `"2027-01-03"`)
+  with_tool(() => {
+    expect run_case([add_loan, far, late])
+      == failure(1, "refused: the car came back on day 31, and the guarantee ends on day 30")
+    expect run_case([add_loan, far, early])
+      == failure(1, "refused: the return is dated before the delivery")
+    expect run_case([add_loan, far, late, bored])
+      == failure(1, "refused: the policy doesn't list that reason")
+    expect run_case([add_loan, far, late, bored, stale])
+      == bad_field("deal", "the loan's quote ran out before the day of delivery")
+  })
+}
+
 test "input that makes no sense exits with 2, and says where" with scenarios {
   with_tool(() => {
     expect run_command("missing") == failure(2, `"missing": no such file or folder`)
@@ -229,6 +247,84 @@ test "repaid claims are named in the statement and in the JSON" with scenarios {
   })
 }
 
+test "a fee that's named like a loan's interest is a part of its own" with scenarios {
+  fee = `{"name":"Loan interest","amount":30,"collected_by":"marketplace","status":{"type":"held"}}`
+  changes = [add_loan, set("deal.fees", "[{fee}]")]
+  with_tool(() => {
+    outcome = run_case(changes)
+    expect lines_of(outcome)[2..5]
+      == ["Loan interest 30.00 30.00 0.00", "Loan interest 92.50 0.00 92.50", ""]
+    expect payments_of(outcome) == [
+      "The seller pays the lender 18,092.50",
+      "The seller pays the buyer 1,262.50",
+      "The marketplace pays the buyer 630.00",
+    ]
+
+    answer = json_of(run_case(changes, flags: "--json"))
+    expect answer.contains(`{"item":{"fee":"Loan interest"},"value":30.00,`)
+    expect answer.contains(`{"item":"loan_interest","value":92.50,`)
+  })
+}
+
+test "a deal with every kind of part is settled in one statement" with scenarios {
+  sellers_warranty = `{"name":"Warranty","price":730,"sold_by":"seller",`
+    + `"cover":{"type":"warranty","term_days":730}}`
+  marketplaces_warranty = `{"name":"Warranty","price":1000,"sold_by":"marketplace",`
+    + `"cover":{"type":"warranty","term_days":730,"claims_paid":4000}}`
+  fee = `{"name":"Registration","amount":300,"collected_by":"seller",`
+    + `"status":{"type":"passed_on","recoverable":120}}`
+  changes = [
+    misdescribed,
+    through_marketplace,
+    add_loan,
+    set("deal.loan.per_day", "4.2466"),
+    set("deal.trade_in", `{"agreed_value":6000,"taken_by":"marketplace","is_resold":false}`),
+    set("deal.extras", "[{sellers_warranty},{marketplaces_warranty}]"),
+    set("deal.fees", "[{fee}]"),
+    set("return.replacement", `{"price":12000,"sold_by":"seller","moves_loan":true}`),
+  ]
+  with_tool(() => {
+    expect lines_of(run_case(changes + installments("400", "400"))) == [
+      "Part Value Paid out Spent Handed back to",
+      "Car 20,000.00 19,955.00 45.00 seller",
+      "Trade-in 6,000.00 0.00 0.00 buyer",
+      "Warranty 730.00 710.00 20.00",
+      "Warranty 1,000.00 0.00 1,000.00",
+      "Registration 300.00 120.00 180.00",
+      "Loan interest 92.47 0.00 92.47",
+      "",
+      "The seller misdescribed the car, and bears what's spent.",
+      "",
+      "Owed for By To Amount",
+      "Car, paid out seller buyer 19,955.00",
+      "Car, charge waived seller buyer 45.00",
+      "Warranty, paid out seller buyer 710.00",
+      "Warranty, charge waived seller buyer 20.00",
+      "Warranty, charge waived seller buyer 1,000.00",
+      "Warranty, claims repaid seller marketplace 3,000.00",
+      "Registration, paid out seller buyer 120.00",
+      "Registration, charge waived seller buyer 180.00",
+      "Loan interest, charge waived seller buyer 92.47",
+      "Trade-in credit, reversed buyer marketplace 6,000.00",
+      "Commission, returned marketplace seller 600.00",
+      "Loan, repaid buyer lender 5,692.47",
+      "Replacement car buyer seller 12,000.00",
+      "",
+      "Loan payoff 17,692.47",
+      "Loan moved 12,000.00",
+      "Paid to the lender 5,692.47",
+      "",
+      "Replacement car 12,000.00",
+      "Balance carried 10,430.00",
+      "Left to pay 1,570.00",
+      "",
+      "The seller pays the lender 5,692.47",
+      "The buyer pays the marketplace 1,570.00",
+      "The seller pays the marketplace 6,830.00",
+    ]
+  })
+}
+
 // --- The JSON answer
 
 // Other programs read these names. Apart from a loan's, this example has every field, and every
@@ -277,7 +373,7 @@ test "--json lists payments through the marketplace as it does any others" with 
   })
 }
 
-// --- Any field
+// --- Fields that are left out, null or impossible
 
 // A default for any of these would settle a deal on a guess.
 test "a field that decides who gets what can't be left out" with scenarios {
@@ -314,6 +410,41 @@ test "a field that decides who gets what can't be left out" with scenarios {
   )
   with_tool(() => {
     expect run_case([add_loan, without(path)], traded_down_json) == bad_field(path, "is needed")
+  })
+}
+
+test "a null loan, trade-in or replacement is the same as none" with scenarios {
+  nulls = ["deal.loan", "deal.trade_in", "return.replacement"].map(path => set(path, "null"))
+  with_tool(() => {
+    expect run_case(nulls) == run_case([])
+    expect payments_of(run_case(nulls))
+      == ["The seller pays the buyer 19,355.00", "The marketplace pays the buyer 600.00"]
+  })
+}
+
+test "a null isn't taken for zero or an empty list" with scenarios {
+  path = each("deal.sale.commission", "deal.extras", "deal.fees", "deal.loan.installments_paid")
+  with_tool(() => {
+    expect run_case([add_loan, set(path, "null")]) == bad_field(path, "is null")
+  })
+}
+
+test "a warranty has no limit on distance unless it gives one" with scenarios {
+  warranty = `{"name":"Warranty","price":730,"sold_by":"marketplace",`
+    + `"cover":{"type":"warranty","term_days":730}}`
+  add_warranty = set("deal.extras", "[{warranty}]")
+  term = "deal.extras[0].cover.term_distance"
+  with_tool(() => {
+    unlimited = run_case([add_warranty])
+    expect lines_of(unlimited).has("Warranty 730.00 710.00 20.00")
+    expect payments_of(unlimited)
+      == ["The seller pays the buyer 19,355.00", "The marketplace pays the buyer 1,310.00"]
+    expect run_case([add_warranty, set(term, "null")]) == unlimited
+
+    limited = run_case([add_warranty, set(term, "3500")])
+    expect lines_of(limited).has("Warranty 730.00 657.00 73.00")
+    expect payments_of(limited)
+      == ["The seller pays the buyer 19,355.00", "The marketplace pays the buyer 1,257.00"]
   })
 }
 
@@ -562,6 +693,18 @@ test "an installment since the quote isn't moved onto a replacement" with scenar
       "",
       "The seller pays the marketplace 1,555.00",
       "The marketplace pays the buyer 2,155.00",
+    ]
+  })
+}
+
+test "daily interest still runs after the whole quote was paid" with scenarios {
+  with_tool(() => {
+    outcome = run_case([add_loan] + installments("18050", "18050"))
+    expect_loan(outcome, payoff: "42.50", interest: "92.50")
+    expect payments_of(outcome) == [
+      "The seller pays the lender 42.50",
+      "The seller pays the buyer 19,312.50",
+      "The marketplace pays the buyer 600.00",
     ]
   })
 }

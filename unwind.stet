@@ -2,14 +2,13 @@
 pub module
 must not panic
 
-import json { Json }
 import time
 import ./src/deal as deals { Usage }
 import ./src/extras { excess_claims }
-import ./src/ledger as ledgers { Ledger, TooLarge, is_netted, is_routed }
-import ./src/loan as loans { interest_on, pay_off }
+import ./src/ledger { Ledger, TooLarge, is_netted, is_routed }
+import ./src/loan { interest_on, pay_off }
 import ./src/money
-import ./src/parts as deal_parts {
+import ./src/parts {
   extra_at, paid_out_by, returns_once, split, total_handed_back, total_paid_out, total_spent,
 }
 import ./src/policy as policies
@@ -18,6 +17,7 @@ import ./src/rules {
   handed_over, is_made_whole, lists_deal, lists_spent, loan_interest, loan_moved, loan_payoff,
   repayment_is_enough, takings, total_repaid, uncovered_claims,
 }
+import ./src/settlement as settlements
 
 // The types that callers build.
 pub type Money = money.Money
@@ -43,33 +43,16 @@ pub type Count = deals.Count
 pub type Term = deals.Term
 
 // The types that they find in a settlement.
+pub type Settlement = settlements.Settlement
 pub type Party = deals.Party
-pub type Item = deals.Item
-pub type Part = deal_parts.Part
-pub type Debt = ledgers.Debt
-pub type Cause = ledgers.Cause
-pub type Balances = ledgers.Balances
-pub type Transfer = ledgers.Transfer
-pub type LoanPayoff = loans.LoanPayoff
-
-// How a replacement car is paid for. The settlement's payments already include this.
-pub data Carry {
-  price: Amount,
-  carried: Money,  // from the returned deal, and negative if the buyer owed money on that
-  top_up: Amount,  // what's left for the buyer to pay
-}
-
-pub data Settlement {
-  parts: List<Part>,
-  spent_borne_by: Party,  // the buyer, or whoever misdescribed the car
-  debts: List<Debt>,      // the workings: who owes whom, and why
-  balances: Balances,
-  payments: List<Transfer>,  // the only money that has to move
-  loan: LoanPayoff?,         // none unless there's a loan
-  carry: Carry?,             // none unless there's a replacement
-}
-
-pub Settlement is Json
+pub type Item = settlements.Item
+pub type Part = settlements.Part
+pub type Debt = settlements.Debt
+pub type Cause = settlements.Cause
+pub type Balances = settlements.Balances
+pub type Transfer = settlements.Transfer
+pub type LoanPayoff = settlements.LoanPayoff
+pub type Carry = settlements.Carry
 
 pub type Refusal =
   | unknown_reason
@@ -98,20 +81,20 @@ spec fn is_within_guarantee(policy: Policy, sale: Sale, request: Return) -> Bool
 }
 
 // All the cents that the buyer leaves with, going by the payments and not by the workings.
-spec fn Settlement.buyer_keeps(self, deal: Deal, request: Return) -> Int {
-  @payments.sum(payment => payment.gain(:buyer))
-    + total_handed_back(@parts, deal)
+spec fn buyer_keeps(settlement: Settlement, deal: Deal, request: Return) -> Int {
+  settlement.payments.sum(payment => payment.gain(:buyer))
+    + total_handed_back(settlement.parts, deal)
     + request.replacement_price()
 }
 
 // The same, with what's paid to the lender on the buyer's behalf.
-spec fn Settlement.buyer_gets(self, deal: Deal, request: Return) -> Int {
-  @buyer_keeps(deal, request) + @payments.sum(payment => payment.gain(:lender))
+spec fn buyer_gets(settlement: Settlement, deal: Deal, request: Return) -> Int {
+  buyer_keeps(settlement, deal, request) + settlement.payments.sum(payment => payment.gain(:lender))
 }
 
 // The cents that the lender gets, as a payment or as a loan on the replacement.
-spec fn Settlement.lender_gets(self) -> Int {
-  @payments.sum(payment => payment.gain(:lender)) + (@loan?.moved.units else 0)
+spec fn lender_gets(settlement: Settlement) -> Int {
+  settlement.payments.sum(payment => payment.gain(:lender)) + (settlement.loan?.moved.units else 0)
 }
 
 // Reverses a deal, or says why the policy doesn't allow it.
@@ -216,7 +199,7 @@ pub fn settle(policy: Policy, deal: Deal, request: Return) -> Settlement fails R
   // The lender is never short, and never a whole cent over. Whatever the quote's date, interest is
   // added for no more days than the buyer had the car. A rate's units are hundredths of a cent.
   claim if succeeds and deal.loan is some(terms) {
-    added = 100 * (result.lender_gets() + cents_since_quote(terms) - terms.quote.units)
+    added = 100 * (lender_gets(result) + cents_since_quote(terms) - terms.quote.units)
     accrued = terms.per_day.units * max(time.days_between(terms.quote_good_through, request.on), 0)
     accrued <= added < accrued + 100 and added < terms.per_day.units * days + 100
   }
@@ -249,19 +232,19 @@ pub fn settle(policy: Policy, deal: Deal, request: Return) -> Settlement fails R
     every part in result.parts { part.is_accounted_for() }
   }
 
-  claim if succeeds { 0 <= result.buyer_gets(deal, request) <= put_in }
+  claim if succeeds { 0 <= buyer_gets(result, deal, request) <= put_in }
   claim if succeeds and not is_misdescribed {
-    result.buyer_gets(deal, request) == put_in - total_spent(result.parts)
+    buyer_gets(result, deal, request) == put_in - total_spent(result.parts)
   }
 
   // The buyer of a misdescribed car loses nothing.
-  claim if succeeds and is_misdescribed { result.buyer_gets(deal, request) == put_in }
+  claim if succeeds and is_misdescribed { buyer_gets(result, deal, request) == put_in }
 
   // Nor does borrowing cost that buyer anything. With the advance, and less the installments and
   // what's still owed, they leave with the deal's cost, as a buyer who didn't borrow does.
   claim if succeeds and is_misdescribed and deal.loan is some(terms) {
     still_owed = payoff - result.payments.sum(payment => payment.gain(:lender))
-    result.buyer_keeps(deal, request)
+    buyer_keeps(result, deal, request)
         + terms.borrowed.units
         - terms.installments_paid.units
         - still_owed
@@ -309,7 +292,7 @@ pub fn settle(policy: Policy, deal: Deal, request: Return) -> Settlement fails R
     carry.carried + carry.top_up == carry.price
       and carry.carried.units == min(
         carry.price.units,
-        result.buyer_keeps(deal, request) - total_handed_back(result.parts, deal),
+        buyer_keeps(result, deal, request) - total_handed_back(result.parts, deal),
       )
   }
 
@@ -372,7 +355,7 @@ pub proof fn an_installment_counts_once(
 
   claim if settle(policy, unpaid, request) returns without
       and settle(policy, paid, request) returns settlement {
-    settlement.lender_gets() == without.lender_gets() - installment.units
+    lender_gets(settlement) == lender_gets(without) - installment.units
       and settlement.parts.last()?.value == without.parts.last()?.value
   }
 }

@@ -102,9 +102,6 @@ pub spec fn Deal.trade_in_value(self) -> Int {
   if @trade_in is some(trade_in) { trade_in.agreed_value.units } else { 0 }
 }
 
-// Names one part of a deal.
-pub type Item = car | trade_in | extra(Text) | fee(Text) | loan_interest
-
 // Another car that the buyer takes in place of a refund.
 pub data Replacement {
   price: Amount,             // with its own extras and fees

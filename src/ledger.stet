@@ -1,52 +1,7 @@
 // Adds up what the parties owe each other, and nets it into payments.
-import ./deal { Item, Party }
+import ./deal { Party }
 import ./money { Amount, Money }
-
-// Money that goes from one party to another.
-pub data Transfer { from: Party, to: Party, amount: Amount }
-
-// What each party is owed overall. A party that owes has a negative balance.
-pub data Balances {
-  buyer: Money,
-  seller: Money,
-  marketplace: Money,
-  lender: Money? = none,  // none unless there's a loan
-}
-
-pub fn Balances.of(self, party: Party) -> Money {
-  match party {
-    :buyer => @buyer
-    :seller => @seller
-    :marketplace => @marketplace
-    :lender => @lender else 0
-  }
-}
-
-// The cents that a party is still owed once the seller has paid the lender.
-pub spec fn Balances.after_lender(self, party: Party) -> Int {
-  match party {
-    :seller => @seller.units + @of(:lender).units
-    :lender => 0
-    else => @of(party).units
-  }
-}
-
-// The cents that a party gains by this transfer, which are negative if it pays.
-pub spec fn Transfer.gain(self, party: Party) -> Int {
-  (if @to == party { @amount.units } else { 0 }) - (if @from == party { @amount.units } else { 0 })
-}
-
-// Why something is owed.
-pub type Cause =
-  | paid_out(Item)       // a part goes back to the buyer as money
-  | waived(Item)         // whoever misdescribed the car makes good what was spent
-  | claims_repaid(Item)  // and repays what the other trader paid beyond a warranty's price
-  | trade_in_credit      // the buyer gives up what the trade-in took off the bill
-  | commission           // the marketplace gives up what it earned on the sale
-  | loan_repaid          // the buyer closes the loan, or what isn't moved of it
-  | replacement          // the buyer pays for another car
-
-pub data Debt { cause: Cause, transfer: Transfer }
+import ./settlement { Balances, Cause, Debt, Transfer }
 
 pub data TooLarge {}
 
@@ -70,12 +25,12 @@ pub fn Ledger.new(has_lender: Bool = false) -> Ledger {
   Ledger { balances: Balances { buyer: 0, seller: 0, marketplace: 0, lender } }
 }
 
-fn Balances.add(edit self, party: Party, change: Money) {
+fn add_to(edit balances: Balances, party: Party, change: Money) {
   match party {
-    :buyer => @buyer += change
-    :seller => @seller += change
-    :marketplace => @marketplace += change
-    :lender => @lender = @of(:lender) + change
+    :buyer => balances.buyer += change
+    :seller => balances.seller += change
+    :marketplace => balances.marketplace += change
+    :lender => balances.lender = balances.of(:lender) + change
   }
 }
 
@@ -87,8 +42,8 @@ pub fn Ledger.owe(edit self, from: Party, to: Party, amount: Amount, take cause:
 
   if amount == 0 { return }
   @turnover = @turnover.checked_add(amount) else fail TooLarge {}
-  @balances.add(from, -amount)
-  @balances.add(to, amount)
+  add_to(edit @balances, from, -amount)
+  add_to(edit @balances, to, amount)
   @debts.push(Debt { cause, transfer: Transfer { from, to, amount } })
 }
 
@@ -116,15 +71,15 @@ pub spec fn is_routed(payments: [Transfer], balances: Balances) -> Bool {
       and if at < first {
         payment.from == :seller and payment.to == :lender and payment.amount == balances.of(:lender)
       } else {
-        payment.turn() > (if at == first { 0 } else { payments[at - 1].turn() })
+        turn(payment) > (if at == first { 0 } else { turn(payments[at - 1]) })
           and payment.gain(party) == balances.after_lender(party)
       }
   }
 }
 
 // Where a payment through the marketplace is listed. Any other has 0.
-spec fn Transfer.turn(self) -> Int {
-  match (@from, @to) {
+spec fn turn(payment: Transfer) -> Int {
+  match (payment.from, payment.to) {
     (:buyer, :marketplace) => 1
     (:seller, :marketplace) => 2
     (:marketplace, :buyer) => 3
@@ -150,29 +105,29 @@ pub fn Ledger.payments(self, through_marketplace: Bool = false) -> List<Transfer
   to_lender = @balances.of(:lender)
   rest = Balances { ..@balances, seller: @balances.seller + to_lender, lender: none }
   payment_of(to_lender, :seller, :lender)
-    + if through_marketplace { rest.marketplace_payments() } else { rest.direct_payments() }
+    + if through_marketplace { marketplace_payments(rest) } else { direct_payments(rest) }
 }
 
 // The marketplace collects before it pays. That clears its own balance too, since the three add up
 // to zero.
-fn Balances.marketplace_payments(self) -> List<Transfer> {
-  payment_of(-@buyer, :buyer, :marketplace)
-    + payment_of(-@seller, :seller, :marketplace)
-    + payment_of(@buyer, :marketplace, :buyer)
-    + payment_of(@seller, :marketplace, :seller)
+fn marketplace_payments(balances: Balances) -> List<Transfer> {
+  payment_of(-balances.buyer, :buyer, :marketplace)
+    + payment_of(-balances.seller, :seller, :marketplace)
+    + payment_of(balances.buyer, :marketplace, :buyer)
+    + payment_of(balances.seller, :marketplace, :seller)
 }
 
-fn Balances.direct_payments(self) -> List<Transfer> {
-  @payment_between(:buyer, :seller)
-    + @payment_between(:buyer, :marketplace)
-    + @payment_between(:seller, :marketplace)
+fn direct_payments(balances: Balances) -> List<Transfer> {
+  payment_between(balances, :buyer, :seller)
+    + payment_between(balances, :buyer, :marketplace)
+    + payment_between(balances, :seller, :marketplace)
 }
 
 // Among three parties there's only one debtor or only one creditor, so the smaller of two opposite
 // balances is always paid in full between those two.
-fn Balances.payment_between(self, one: Party, other: Party) -> List<Transfer> {
-  (from, to) = if @of(one) < 0 { (one, other) } else { (other, one) }
-  payment_of(min(-@of(from), @of(to)), from, to)
+fn payment_between(balances: Balances, one: Party, other: Party) -> List<Transfer> {
+  (from, to) = if balances.of(one) < 0 { (one, other) } else { (other, one) }
+  payment_of(min(-balances.of(from), balances.of(to)), from, to)
 }
 
 fn payment_of(amount: Money, from: Party, to: Party) -> List<Transfer> {

@@ -3,13 +3,7 @@ import time
 import ./deal { Loan, Return }
 import ./ledger { TooLarge }
 import ./money { Amount, Money, rate_units_per_cent }
-
-// How the loan is closed. The settlement's payments already include this.
-pub data LoanPayoff {
-  payoff: Amount,  // what closes the loan on the day of the return
-  moved: Amount,   // onto the replacement, so the buyer goes on owing it outside the settlement
-  paid: Amount,    // the rest, which the seller pays the lender
-}
+import ./settlement { LoanPayoff }
 
 pub fn pay_off(loan: Loan, request: Return) -> LoanPayoff {
   payoff = payoff_on(loan, request.on)

@@ -1,30 +1,11 @@
 // Decides what becomes of each part of a deal. Blame plays no part here: it only decides who bears
 // what's spent, which is the settlement's job.
-import ./deal { Deal, Extra, Fee, Item, Party, Replacement, Sale, TradeIn, Trader, Usage }
+import ./deal { Deal, Extra, Fee, Replacement, Sale, TradeIn, Trader, Usage }
 import ./extras { used_value }
 import ./money { Amount }
 import ./policy { Policy }
 import ./rules { credits, from_extras, from_fees, handed_over, lists_deal, lists_spent, takings }
-
-// One part of a deal, and what becomes of it.
-pub data Part {
-  item: Item,
-  value: Amount,                  // what it counted for in the deal
-  holder: Party,                  // who received that value, and so has to give it back
-  handed_back_to: Party? = none,  // who gets the thing itself
-  paid_out: Amount = 0,           // goes back to the buyer as money
-  spent: Amount = 0,              // used up, or gone for good to someone outside the deal
-}
-
-// The buyer gets the thing itself and no money for it, or else all its value is paid out or spent.
-pub spec fn Part.is_accounted_for(self) -> Bool {
-  @paid_out.units + @spent.units == if @handed_back_to == :buyer { 0 } else { @value.units }
-}
-
-// Only a trader ever pays a part out.
-pub spec fn Part.is_repaid_by_trader(self) -> Bool {
-  @holder is :seller | :marketplace or @paid_out == 0
-}
+import ./settlement { Part }
 
 // The seller gets the car back, and repays its price less the wear.
 fn car_part(policy: Policy, sale: Sale, usage: Usage) -> Part {

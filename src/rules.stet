@@ -3,10 +3,9 @@
 // both.
 import time
 import ./deal { Deal, Extra, Fee, Loan, Party, Replacement, Return, Sale, TradeIn, Trader }
-import ./ledger { Cause, Debt, Transfer }
 import ./money { Amount, Money }
-import ./parts { Part }
 import ./policy { Policy }
+import ./settlement { Cause, Debt, Part, Transfer }
 
 // Each part of the deal is listed once and in order, and nothing else is.
 pub spec fn lists_deal(

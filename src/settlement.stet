@@ -1,0 +1,99 @@
+// What a settlement says, as the caller reads it.
+import json { Json }
+import ./deal { Party }
+import ./money { Amount, Money }
+
+pub data Settlement {
+  parts: List<Part>,
+  spent_borne_by: Party,  // the buyer, or whoever misdescribed the car
+  debts: List<Debt>,      // the workings: who owes whom, and why
+  balances: Balances,
+  payments: List<Transfer>,  // the only money that has to move
+  loan: LoanPayoff?,         // none unless there's a loan
+  carry: Carry?,             // none unless there's a replacement
+}
+
+pub Settlement is Json
+
+// Names one part of a deal.
+pub type Item = car | trade_in | extra(Text) | fee(Text) | loan_interest
+
+// One part of a deal, and what becomes of it.
+pub data Part {
+  item: Item,
+  value: Amount,                  // what it counted for in the deal
+  holder: Party,                  // who received that value, and so has to give it back
+  handed_back_to: Party? = none,  // who gets the thing itself
+  paid_out: Amount = 0,           // goes back to the buyer as money
+  spent: Amount = 0,              // used up, or gone for good to someone outside the deal
+}
+
+// The buyer gets the thing itself and no money for it, or else all its value is paid out or spent.
+pub spec fn Part.is_accounted_for(self) -> Bool {
+  @paid_out.units + @spent.units == if @handed_back_to == :buyer { 0 } else { @value.units }
+}
+
+// Only a trader ever pays a part out.
+pub spec fn Part.is_repaid_by_trader(self) -> Bool {
+  @holder is :seller | :marketplace or @paid_out == 0
+}
+
+// Money that goes from one party to another.
+pub data Transfer { from: Party, to: Party, amount: Amount }
+
+// The cents that a party gains by this transfer, which are negative if it pays.
+pub spec fn Transfer.gain(self, party: Party) -> Int {
+  (if @to == party { @amount.units } else { 0 }) - (if @from == party { @amount.units } else { 0 })
+}
+
+// Why something is owed.
+pub type Cause =
+  | paid_out(Item)       // a part goes back to the buyer as money
+  | waived(Item)         // whoever misdescribed the car makes good what was spent
+  | claims_repaid(Item)  // and repays what the other trader paid beyond a warranty's price
+  | trade_in_credit      // the buyer gives up what the trade-in took off the bill
+  | commission           // the marketplace gives up what it earned on the sale
+  | loan_repaid          // the buyer closes the loan, or what isn't moved of it
+  | replacement          // the buyer pays for another car
+
+pub data Debt { cause: Cause, transfer: Transfer }
+
+// What each party is owed overall. A party that owes has a negative balance.
+pub data Balances {
+  buyer: Money,
+  seller: Money,
+  marketplace: Money,
+  lender: Money? = none,  // none unless there's a loan
+}
+
+pub fn Balances.of(self, party: Party) -> Money {
+  match party {
+    :buyer => @buyer
+    :seller => @seller
+    :marketplace => @marketplace
+    :lender => @lender else 0
+  }
+}
+
+// The cents that a party is still owed once the seller has paid the lender.
+pub spec fn Balances.after_lender(self, party: Party) -> Int {
+  match party {
+    :seller => @seller.units + @of(:lender).units
+    :lender => 0
+    else => @of(party).units
+  }
+}
+
+// How the loan is closed. The settlement's payments already include this.
+pub data LoanPayoff {
+  payoff: Amount,  // what closes the loan on the day of the return
+  moved: Amount,   // onto the replacement, so the buyer goes on owing it outside the settlement
+  paid: Amount,    // the rest, which the seller pays the lender
+}
+
+// How a replacement car is paid for. The settlement's payments already include this.
+pub data Carry {
+  price: Amount,
+  carried: Money,  // from the returned deal, and negative if the buyer owed money on that
+  top_up: Amount,  // what's left for the buyer to pay
+}

@@ -5,17 +5,17 @@ must not panic
 import time
 import ./src/deal as deals { Usage }
 import ./src/extras { excess_claims }
-import ./src/ledger { Ledger, TooLarge, is_netted, is_routed }
+import ./src/ledger { Ledger, TooLarge }
 import ./src/loan { interest_on, pay_off }
 import ./src/money
-import ./src/parts {
-  extra_at, paid_out_by, returns_once, split, total_handed_back, total_paid_out, total_spent,
-}
+import ./src/parts { extra_at, split }
 import ./src/policy as policies
 import ./src/rules {
-  cents_since_quote, credits, debts_for_parts, debts_of, differs_by_installment, first_extra,
-  handed_over, is_made_whole, lists_deal, lists_spent, loan_interest, loan_moved, loan_payoff,
-  repayment_is_enough, takings, total_repaid, uncovered_claims,
+  buyer_gets, buyer_keeps, cents_since_quote, credits, debts_for_parts, debts_of,
+  differs_by_installment, extras_before, first_extra, handed_over, is_made_whole, is_netted,
+  is_routed, is_within_guarantee, lender_gets, lists_deal, lists_spent, loan_interest, loan_moved,
+  loan_payoff, owed_by, owed_to_buyer, repayment_is_enough, returns_once, takings,
+  total_handed_back, total_repaid, total_spent, uncovered_claims,
 }
 import ./src/settlement as settlements
 
@@ -73,28 +73,6 @@ pub Refusal is Shown {
       :too_large => "the amounts are too large to add up"
     }
   }
-}
-
-spec fn is_within_guarantee(policy: Policy, sale: Sale, request: Return) -> Bool {
-  0 <= time.days_between(sale.delivered_on, request.on) <= policy.max_days
-    and (if policy.max_distance is some(limit) { request.distance <= limit } else { true })
-}
-
-// All the cents that the buyer leaves with, going by the payments and not by the workings.
-spec fn buyer_keeps(settlement: Settlement, deal: Deal, request: Return) -> Int {
-  settlement.payments.sum(payment => payment.gain(:buyer))
-    + total_handed_back(settlement.parts, deal)
-    + request.replacement_price()
-}
-
-// The same, with what's paid to the lender on the buyer's behalf.
-spec fn buyer_gets(settlement: Settlement, deal: Deal, request: Return) -> Int {
-  buyer_keeps(settlement, deal, request) + settlement.payments.sum(payment => payment.gain(:lender))
-}
-
-// The cents that the lender gets, as a payment or as a loan on the replacement.
-spec fn lender_gets(settlement: Settlement) -> Int {
-  settlement.payments.sum(payment => payment.gain(:lender)) + (settlement.loan?.moved.units else 0)
 }
 
 // Reverses a deal, or says why the policy doesn't allow it.
@@ -385,20 +363,6 @@ fn covered_usage(policy: Policy, sale: Sale, request: Return) -> Usage {
 fn close_loan(loan: Loan?, request: Return) -> (LoanPayoff?, Amount?) {
   terms = loan else return (none, none)
   (pay_off(terms, request), interest_on(terms, request.on))
-}
-
-spec fn owed_to_buyer(parts: [Part], spent_borne_by: Party) -> Int {
-  total_paid_out(parts) + (if spent_borne_by == :buyer { 0 } else { total_spent(parts) })
-}
-
-spec fn owed_by(trader: Trader, parts: [Part], spent_borne_by: Party, repaid: Int) -> Int {
-  paid_out_by(trader, parts)
-    + (if spent_borne_by == trader.party { total_spent(parts) + repaid } else { -repaid })
-}
-
-// The extras among the first `count` parts.
-spec fn extras_before(deal: Deal, count: Int) -> [Extra] {
-  deal.extras[..min(max(count - first_extra(deal), 0), deal.extras.size)]
 }
 
 fn post_debts(

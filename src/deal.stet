@@ -3,6 +3,8 @@ import json { Json }
 import time
 import ./money { Amount, Rate }
 
+part rules/deal_methods
+
 // Days, visits or distance. Distance can be in any unit, as long as the policy uses the same one.
 pub type Count = Int where it >= 0, "can't be negative"
 pub type Term = Int where it >= 1, "must be at least 1"
@@ -93,15 +95,6 @@ pub data Deal {
   where time.days_between(sale.delivered_on, loan?.quote_good_through else sale.delivered_on) >= 0,
     "the loan's quote ran out before the day of delivery"
 
-// The cents that the buyer put in, as money or as a trade-in.
-pub spec fn Deal.cost(self) -> Int {
-  @sale.price.units + @extras.sum(extra => extra.price.units) + @fees.sum(fee => fee.amount.units)
-}
-
-pub spec fn Deal.trade_in_value(self) -> Int {
-  if @trade_in is some(trade_in) { trade_in.agreed_value.units } else { 0 }
-}
-
 // Another car that the buyer takes in place of a refund.
 pub data Replacement {
   price: Amount,             // with its own extras and fees
@@ -114,10 +107,6 @@ pub data Return {
   distance: Count,  // driven since delivery
   reason: Text,     // one of the policy's reasons
   replacement: Replacement? = none,
-}
-
-pub spec fn Return.replacement_price(self) -> Int {
-  if @replacement is some(car) { car.price.units } else { 0 }
 }
 
 pub Deal is Json

@@ -4,7 +4,10 @@ import ./deal { Deal, Extra, Fee, Replacement, Sale, TradeIn, Trader, Usage }
 import ./extras { used_value }
 import ./money { Amount }
 import ./policy { Policy }
-import ./rules { credits, from_extras, from_fees, handed_over, lists_deal, lists_spent, takings }
+import ./rules {
+  credits, from_extras, from_fees, handed_over, lists_deal, lists_spent, paid_out_by, returns_once,
+  takings, total_handed_back, total_paid_out, total_spent,
+}
 import ./settlement { Part }
 
 // The seller gets the car back, and repays its price less the wear.
@@ -56,31 +59,6 @@ fn fee_part(fee: Fee) -> Part {
 // The lender keeps the interest, so all of it is spent.
 fn interest_part(interest: Amount) -> Part {
   Part { item: :loan_interest, value: interest, holder: :lender, spent: interest }
-}
-
-// The trade-in is listed once, and is either handed back or paid out in full.
-pub spec fn returns_once(parts: [Part], trade_in: TradeIn) -> Bool {
-  parts.count(part => part.item == :trade_in) == 1 and every part in parts {
-    if part.item == :trade_in {
-      if part.handed_back_to == :buyer {
-        part.paid_out == 0 and not trade_in.is_resold
-      } else {
-        part.paid_out == trade_in.agreed_value
-      }
-    }
-  }
-}
-
-pub spec fn total_paid_out(parts: [Part]) -> Int { parts.sum(part => part.paid_out.units) }
-pub spec fn total_spent(parts: [Part]) -> Int { parts.sum(part => part.spent.units) }
-
-pub spec fn paid_out_by(trader: Trader, parts: [Part]) -> Int {
-  parts.sum(part => if part.holder == trader.party { part.paid_out.units } else { 0 })
-}
-
-// The trade-in is the only thing that a buyer can be handed.
-pub spec fn total_handed_back(parts: [Part], deal: Deal) -> Int {
-  if parts.any(part => part.handed_back_to == :buyer) { deal.trade_in_value() } else { 0 }
 }
 
 // The extra that `split` lists at this position, if it lists one there. A part's name can't be used

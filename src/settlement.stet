@@ -3,6 +3,8 @@ import json { Json }
 import ./deal { Party }
 import ./money { Amount, Money }
 
+part rules/settlement_methods
+
 pub data Settlement {
   parts: List<Part>,
   spent_borne_by: Party,  // the buyer, or whoever misdescribed the car
@@ -28,23 +30,8 @@ pub data Part {
   spent: Amount = 0,              // used up, or gone for good to someone outside the deal
 }
 
-// The buyer gets the thing itself and no money for it, or else all its value is paid out or spent.
-pub spec fn Part.is_accounted_for(self) -> Bool {
-  @paid_out.units + @spent.units == if @handed_back_to == :buyer { 0 } else { @value.units }
-}
-
-// Only a trader ever pays a part out.
-pub spec fn Part.is_repaid_by_trader(self) -> Bool {
-  @holder is :seller | :marketplace or @paid_out == 0
-}
-
 // Money that goes from one party to another.
 pub data Transfer { from: Party, to: Party, amount: Amount }
-
-// The cents that a party gains by this transfer, which are negative if it pays.
-pub spec fn Transfer.gain(self, party: Party) -> Int {
-  (if @to == party { @amount.units } else { 0 }) - (if @from == party { @amount.units } else { 0 })
-}
 
 // Why something is owed.
 pub type Cause =
@@ -72,15 +59,6 @@ pub fn Balances.of(self, party: Party) -> Money {
     :seller => @seller
     :marketplace => @marketplace
     :lender => @lender else 0
-  }
-}
-
-// The cents that a party is still owed once the seller has paid the lender.
-pub spec fn Balances.after_lender(self, party: Party) -> Int {
-  match party {
-    :seller => @seller.units + @of(:lender).units
-    :lender => 0
-    else => @of(party).units
   }
 }
 

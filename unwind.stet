@@ -3,21 +3,23 @@ pub module
 must not panic
 
 import time
-import ./src/deal as deals { Usage }
-import ./src/extras { excess_claims }
-import ./src/ledger { Ledger, TooLarge }
+import ./src/deal as deals
+import ./src/debts { carry_into, post_debts }
+import ./src/guarantee { covered_usage, who_bears_spent }
+import ./src/ledger { TooLarge }
 import ./src/loan { interest_on, pay_off }
 import ./src/money
-import ./src/parts { extra_at, split }
+import ./src/parts { split }
 import ./src/policy as policies
 import ./src/rules {
-  buyer_gets, buyer_keeps, cents_since_quote, credits, debts_for_parts, debts_of,
-  differs_by_installment, extras_before, first_extra, handed_over, is_made_whole, is_netted,
-  is_routed, is_within_guarantee, lender_gets, lists_deal, lists_spent, loan_interest, loan_moved,
-  loan_payoff, owed_by, owed_to_buyer, repayment_is_enough, returns_once, takings,
+  buyer_gets, buyer_keeps, cents_since_quote, debts_of, differs_by_installment, first_extra,
+  handed_over, is_made_whole, is_netted, is_routed, is_within_guarantee, lender_gets, lists_deal,
+  lists_spent, loan_interest, loan_moved, loan_payoff, repayment_is_enough, returns_once, takings,
   total_handed_back, total_repaid, total_spent, uncovered_claims,
 }
 import ./src/settlement as settlements
+
+part src/comparisons
 
 // The types that callers build.
 pub type Money = money.Money
@@ -42,7 +44,7 @@ pub type Trader = deals.Trader
 pub type Count = deals.Count
 pub type Term = deals.Term
 
-// The types that they find in a settlement.
+// The types that they get back.
 pub type Settlement = settlements.Settlement
 pub type Party = deals.Party
 pub type Item = settlements.Item
@@ -53,27 +55,7 @@ pub type Balances = settlements.Balances
 pub type Transfer = settlements.Transfer
 pub type LoanPayoff = settlements.LoanPayoff
 pub type Carry = settlements.Carry
-
-pub type Refusal =
-  | unknown_reason
-  | before_delivery
-  | too_late(days: Count, limit: Count)
-  | too_far(distance: Count, limit: Count)
-  | too_large
-
-pub Refusal is Shown {
-  fn text(self) -> LogLine {
-    match self {
-      :unknown_reason => "the policy doesn't list that reason"
-      :before_delivery => "the return is dated before the delivery"
-      :too_late(days, limit) =>
-        "the car came back on day {days}, and the guarantee ends on day {limit}"
-      :too_far(distance, limit) =>
-        "the distance driven is {distance}, and the guarantee allows {limit}"
-      :too_large => "the amounts are too large to add up"
-    }
-  }
-}
+pub type Refusal = settlements.Refusal
 
 // Reverses a deal, or says why the policy doesn't allow it.
 pub fn settle(policy: Policy, deal: Deal, request: Return) -> Settlement fails Refusal
@@ -301,149 +283,8 @@ pub fn settle(policy: Policy, deal: Deal, request: Return) -> Settlement fails R
   }
 }
 
-// Sending the money through the marketplace changes only the payments, and never what they come to
-// for any party. Nor does it change whether a return is settled.
-pub proof fn only_the_route_changes(policy: Policy, deal: Deal, request: Return) {
-  spec off = Policy { ..policy, through_marketplace: false }
-  spec on = Policy { ..policy, through_marketplace: true }
-
-  claim if settle(off, deal, request) returns direct and settle(on, deal, request) returns routed {
-    routed == Settlement { ..direct, payments: routed.payments } and every party: Party {
-      routed.payments.sum(payment => payment.gain(party))
-        == direct.payments.sum(payment => payment.gain(party))
-    }
-  }
-
-  claim if settle(off, deal, request) returns _ and settle(on, deal, request) fails _ { false }
-  claim if settle(on, deal, request) returns _ and settle(off, deal, request) fails _ { false }
-}
-
-// If the buyer pays another installment after the quote, the settlement gives the lender exactly
-// that much less, and the interest, which is the last part, stays as it was.
-pub proof fn an_installment_counts_once(
-  policy: Policy,
-  unpaid: Deal,
-  paid: Deal,
-  request: Return,
-  installment: Amount,
-) {
-  require unpaid.loan is some(before)
-    and paid.loan is some(after)
-    and differs_by_installment(before, after, installment)
-
-  claim if settle(policy, unpaid, request) returns without
-      and settle(policy, paid, request) returns settlement {
-    lender_gets(settlement) == lender_gets(without) - installment.units
-      and settlement.parts.last()?.value == without.parts.last()?.value
-  }
-}
-
-// A reason that the policy doesn't list is refused, so that a slip can't cost the buyer a waiver.
-fn who_bears_spent(policy: Policy, sale: Sale, reason: Str) -> Party {
-  blame = policy.reasons.get(reason) else fail Refusal.unknown_reason
-  match blame {
-    :no_fault => :buyer
-    :misdescribed => sale.described_by.party
-  }
-}
-
-// How much the car was used, provided that the guarantee covers that much.
-fn covered_usage(policy: Policy, sale: Sale, request: Return) -> Usage {
-  days =
-    Count.of(time.days_between(sale.delivered_on, request.on)) else fail Refusal.before_delivery
-  if days > policy.max_days { fail Refusal.too_late(days, policy.max_days) }
-  if policy.max_distance is some(limit) and request.distance > limit {
-    fail Refusal.too_far(request.distance, limit)
-  }
-
-  Usage { days, distance: request.distance }
-}
-
 // The loan's payoff and its interest, or neither if there's no loan.
 fn close_loan(loan: Loan?, request: Return) -> (LoanPayoff?, Amount?) {
   terms = loan else return (none, none)
   (pay_off(terms, request), interest_on(terms, request.on))
-}
-
-fn post_debts(
-  deal: Deal,
-  parts: [Part],
-  spent_borne_by: Party,
-  loan: LoanPayoff?,
-  replacement: Replacement?,
-) -> Ledger {
-  spec owed = owed_to_buyer(parts, spent_borne_by)
-  spec to_lender = loan?.paid else 0
-  spec owing = deal.trade_in_value()
-    + to_lender.units
-    + (if replacement is some(car) { car.price.units } else { 0 })
-  spec repaid = total_repaid(deal.extras, spent_borne_by)
-
-  proved require parts.size >= first_extra(deal) + deal.extras.size
-  proved require spent_borne_by != :lender and every part in parts { part.is_repaid_by_trader() }
-  claim fails == (owed + owing + repaid + deal.sale.commission.units > Int.max_value())
-  claim if succeeds { result.balances.buyer.units == owed - owing }
-  claim if succeeds { result.balances.lender == loan?.paid }
-  claim if succeeds {
-    result.debts == debts_of(parts, spent_borne_by, deal, to_lender, replacement)
-  }
-
-  claim if succeeds {
-    every trader: Trader {
-      result.balances.of(trader.party).units
-        == credits(trader, deal, replacement) - owed_by(trader, parts, spent_borne_by, repaid)
-    }
-  }
-
-  var ledger = Ledger(has_lender: loan is not none)
-  for at, part in parts {
-    invariant ledger.balances.buyer.units == owed_to_buyer(parts[..at], spent_borne_by)
-    invariant ledger.balances.lender == if loan is none { none } else { 0 }
-    invariant ledger.turnover.units
-      == ledger.balances.buyer.units + total_repaid(extras_before(deal, at), spent_borne_by)
-    invariant ledger.debts == debts_for_parts(parts, at, spent_borne_by, deal)
-    invariant every trader: Trader {
-      ledger.balances.of(trader.party).units == -owed_by(
-        trader,
-        parts[..at],
-        spent_borne_by,
-        total_repaid(extras_before(deal, at), spent_borne_by),
-      )
-    }
-
-    ledger.owe(part.holder, :buyer, part.paid_out, :paid_out(part.item))
-    if spent_borne_by != :buyer {
-      ledger.owe(spent_borne_by, :buyer, part.spent, :waived(part.item))
-      if extra_at(deal, at) is some(extra) and extra.sold_by.party != spent_borne_by {
-        ledger.owe(
-          spent_borne_by,
-          extra.sold_by.party,
-          excess_claims(extra),
-          :claims_repaid(:extra(extra.name)),
-        )
-      }
-    }
-  }
-
-  // Prices are repaid in full, though the trade-in paid for some of them. Without this debt, the
-  // buyer would get its value twice.
-  if deal.trade_in is some(trade_in) {
-    ledger.owe(:buyer, trade_in.taken_by.party, trade_in.agreed_value, :trade_in_credit)
-  }
-
-  ledger.owe(:marketplace, :seller, deal.sale.commission, :commission)
-  if loan is some(closed) { ledger.owe(:buyer, :lender, closed.paid, :loan_repaid) }
-  if replacement is some(car) {
-    ledger.owe(:buyer, car.sold_by.party, car.price, :replacement)
-  }
-
-  ledger
-}
-
-// `balance` is the buyer's, after paying for the replacement.
-fn carry_into(car: Replacement, balance: Money) -> Carry {
-  require balance.units > Int.min_value()
-
-  top_up = max(-balance, 0)
-  Carry { price: car.price, carried: car.price - top_up, top_up }
 }

@@ -1,6 +1,6 @@
-// What a settlement says, as the caller reads it.
+// What the caller gets back: a settlement, or a refusal.
 import json { Json }
-import ./deal { Party }
+import ./deal { Count, Party }
 import ./money { Amount, Money }
 
 part rules/settlement_methods
@@ -74,4 +74,26 @@ pub data Carry {
   price: Amount,
   carried: Money,  // from the returned deal, and negative if the buyer owed money on that
   top_up: Amount,  // what's left for the buyer to pay
+}
+
+// Why a return isn't settled.
+pub type Refusal =
+  | unknown_reason
+  | before_delivery
+  | too_late(days: Count, limit: Count)
+  | too_far(distance: Count, limit: Count)
+  | too_large
+
+pub Refusal is Shown {
+  fn text(self) -> LogLine {
+    match self {
+      :unknown_reason => "the policy doesn't list that reason"
+      :before_delivery => "the return is dated before the delivery"
+      :too_late(days, limit) =>
+        "the car came back on day {days}, and the guarantee ends on day {limit}"
+      :too_far(distance, limit) =>
+        "the distance driven is {distance}, and the guarantee allows {limit}"
+      :too_large => "the amounts are too large to add up"
+    }
+  }
 }

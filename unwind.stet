@@ -6,16 +6,16 @@ import time
 import ./src/deal as deals
 import ./src/debts { carry_into, post_debts }
 import ./src/guarantee { covered_usage, who_bears_spent }
-import ./src/ledger { TooLarge }
-import ./src/loan { interest_on, pay_off }
-import ./src/money
+import ./src/loan { close_loan }
+import ./src/money { TooLarge }
 import ./src/parts { split }
 import ./src/policy as policies
 import ./src/rules {
   buyer_gets, buyer_keeps, cents_since_quote, debts_of, differs_by_installment, first_extra,
-  handed_over, is_made_whole, is_netted, is_routed, is_within_guarantee, lender_gets, lists_deal,
-  lists_spent, loan_interest, loan_moved, loan_payoff, repayment_is_enough, returns_once, takings,
-  total_handed_back, total_repaid, total_spent, uncovered_claims,
+  handed_over, is_made_whole, is_netted, is_routed, is_within_guarantee, lender_gets,
+  listed_interest, lists_deal, lists_spent, loan_interest, loan_moved, loan_payoff,
+  repayment_is_enough, returns_once, takings, total_handed_back, total_repaid, total_spent,
+  uncovered_claims,
 }
 import ./src/settlement as settlements
 
@@ -166,7 +166,7 @@ pub fn settle(policy: Policy, deal: Deal, request: Return) -> Settlement fails R
 
   // The parts are the deal's own, and each thing that's handed back goes to its first owner.
   claim if succeeds {
-    lists_deal(result.parts, deal, loan_interest(deal, request), request.replacement)
+    lists_deal(result.parts, deal, listed_interest(deal, request), request.replacement)
   }
 
   claim if succeeds {
@@ -258,8 +258,11 @@ pub fn settle(policy: Policy, deal: Deal, request: Return) -> Settlement fails R
 
   spent_borne_by = who_bears_spent(policy, deal.sale, request.reason)
   usage = covered_usage(policy, deal.sale, request)
-  (loan, interest) = close_loan(deal.loan, request) catch TooLarge(_) { fail Refusal.too_large }
-  parts = split(policy, deal, usage, interest, request.replacement)
+  loan = deal.loan.map(terms => close_loan(terms, request)) catch TooLarge(_) {
+    fail Refusal.too_large
+  }
+
+  parts = split(policy, deal, usage, loan, request.replacement)
   ledger = post_debts(deal, parts, spent_borne_by, loan, request.replacement) catch TooLarge(_) {
     fail Refusal.too_large
   }
@@ -269,7 +272,7 @@ pub fn settle(policy: Policy, deal: Deal, request: Return) -> Settlement fails R
       is_made_whole(extra, parts[first_extra(deal) + at], ledger.debts)
     }
   } by {
-    repayment_is_enough(parts, deal, loan?.paid else 0, request.replacement, at)
+    repayment_is_enough(parts, deal, loan?.figures.paid else 0, request.replacement, at)
   }
 
   Settlement {
@@ -278,13 +281,7 @@ pub fn settle(policy: Policy, deal: Deal, request: Return) -> Settlement fails R
     debts: ledger.debts,
     balances: ledger.balances,
     payments: ledger.payments(policy.through_marketplace),
-    loan,
+    loan: loan?.figures,
     carry: request.replacement.map(car => carry_into(car, ledger.balances.buyer)),
   }
-}
-
-// The loan's payoff and its interest, or neither if there's no loan.
-fn close_loan(loan: Loan?, request: Return) -> (LoanPayoff?, Amount?) {
-  terms = loan else return (none, none)
-  (pay_off(terms, request), interest_on(terms, request.on))
 }

@@ -2,23 +2,24 @@
 import ./deal { Deal, Party, Replacement, Trader }
 import ./extras { excess_claims }
 import ./ledger { Ledger }
+import ./loan { ClosedLoan }
 import ./money { Money }
 import ./parts { extra_at }
 import ./rules {
   credits, debts_for_parts, debts_of, extras_before, first_extra, owed_by, owed_to_buyer,
   total_repaid,
 }
-import ./settlement { Carry, LoanPayoff, Part }
+import ./settlement { Carry, Part }
 
 pub fn post_debts(
   deal: Deal,
   parts: [Part],
   spent_borne_by: Party,
-  loan: LoanPayoff?,
+  loan: ClosedLoan?,
   replacement: Replacement?,
 ) -> Ledger {
   spec owed = owed_to_buyer(parts, spent_borne_by)
-  spec to_lender = loan?.paid else 0
+  spec to_lender = loan?.figures.paid else 0
   spec owing = deal.trade_in_value()
     + to_lender.units
     + (if replacement is some(car) { car.price.units } else { 0 })
@@ -28,7 +29,7 @@ pub fn post_debts(
   proved require spent_borne_by != :lender and every part in parts { part.is_repaid_by_trader() }
   claim fails == (owed + owing + repaid + deal.sale.commission.units > Int.max_value())
   claim if succeeds { result.balances.buyer.units == owed - owing }
-  claim if succeeds { result.balances.lender == loan?.paid }
+  claim if succeeds { result.balances.lender == loan?.figures.paid }
   claim if succeeds {
     result.debts == debts_of(parts, spent_borne_by, deal, to_lender, replacement)
   }
@@ -77,7 +78,10 @@ pub fn post_debts(
   }
 
   ledger.owe(:marketplace, :seller, deal.sale.commission, :commission)
-  if loan is some(closed) { ledger.owe(:buyer, :lender, closed.paid, :loan_repaid) }
+  if loan is some(closed) {
+    ledger.owe(:buyer, :lender, closed.figures.paid, :loan_repaid)
+  }
+
   if replacement is some(car) {
     ledger.owe(:buyer, car.sold_by.party, car.price, :replacement)
   }

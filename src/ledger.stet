@@ -1,10 +1,8 @@
 // Adds up what the parties owe each other, and nets it into payments.
 import ./deal { Party }
-import ./money { Amount, Money }
+import ./money { Amount, Money, TooLarge }
 import ./rules { is_netted, is_routed }
 import ./settlement { Balances, Cause, Debt, Transfer }
-
-pub data TooLarge {}
 
 pub type Ledger {
   pub readonly debts: List<Debt> = [],

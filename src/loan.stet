@@ -1,19 +1,25 @@
 // Works out what closes the buyer's loan, and what borrowing has cost.
 import time
 import ./deal { Loan, Return }
-import ./ledger { TooLarge }
-import ./money { Amount, Money, rate_units_per_cent }
+import ./money { Amount, Money, TooLarge, rate_units_per_cent }
 import ./settlement { LoanPayoff }
 
-pub fn pay_off(loan: Loan, request: Return) -> LoanPayoff {
+// What becomes of a loan on the day of the return.
+pub data ClosedLoan {
+  figures: LoanPayoff,
+  interest: Amount,  // what the lender gets in all, beyond what it advanced
+}
+
+pub fn close_loan(loan: Loan, request: Return) -> ClosedLoan {
   payoff = payoff_on(loan, request.on)
+  interest = payoff.checked_add(loan.installments_paid - loan.borrowed) else fail TooLarge {}
   moved: Amount = if request.replacement is some(car) and car.moves_loan {
     min(payoff, car.price)
   } else {
     0
   }
 
-  LoanPayoff { payoff, moved, paid: payoff - moved }
+  ClosedLoan { figures: LoanPayoff { payoff, moved, paid: payoff - moved }, interest }
 }
 
 // What closes the loan on this date. A date before the quote runs out doesn't lower it.
@@ -25,9 +31,4 @@ fn payoff_on(loan: Loan, date: time.Date) -> Amount {
   // This alone is rounded against the buyer, since a lender that's short keeps its lien.
   cents = i128(owing.units) + (accrued + rate_units_per_cent - 1) / rate_units_per_cent
   Money.units(Int.of(cents) else fail TooLarge {})
-}
-
-// What the lender gets in all beyond what it advanced, if the loan is closed on this date.
-pub fn interest_on(loan: Loan, date: time.Date) -> Amount {
-  payoff_on(loan, date).checked_add(loan.installments_paid - loan.borrowed) else fail TooLarge {}
 }

@@ -9,3 +9,6 @@ pub type Amount = Money where it >= 0, "can't be negative"
 pub type Rate = Decimal(4) where it >= 0, "can't be negative"
 
 pub const rate_units_per_cent = 100
+
+// A total is more than Money holds.
+pub data TooLarge {}

@@ -2,6 +2,7 @@
 // what's spent, which is the settlement's job.
 import ./deal { Deal, Extra, Fee, Replacement, Sale, TradeIn, Trader, Usage }
 import ./extras { used_value }
+import ./loan { ClosedLoan }
 import ./money { Amount }
 import ./policy { Policy }
 import ./rules {
@@ -72,20 +73,20 @@ pub fn split(
   policy: Policy,
   deal: Deal,
   usage: Usage,
-  interest: Amount?,
+  loan: ClosedLoan?,
   replacement: Replacement?,
 ) -> List<Part> {
-  spec interest_cents = if interest is some(amount) { amount.units } else { 0 }
+  spec interest = loan?.interest.units
+  spec put_in = deal.cost() + (interest else 0)
 
-  proved require (interest is none) == (deal.loan is none)
-  claim lists_deal(result, deal, interest_cents, replacement)
+  claim lists_deal(result, deal, interest, replacement)
   claim every part in result { part.is_repaid_by_trader() }
   claim lists_spent(result, policy, deal, usage.days, usage.distance)
   claim every part in result { part.is_accounted_for() }
   claim if deal.trade_in is some(trade_in) { returns_once(result, trade_in) }
   claim total_handed_back(result, deal) + total_paid_out(result) + total_spent(result)
-    == deal.cost() + interest_cents + deal.trade_in_value()
-  claim 0 <= total_spent(result) <= deal.cost() + interest_cents
+    == put_in + deal.trade_in_value()
+  claim 0 <= total_spent(result) <= put_in
   claim every trader: Trader {
     paid_out_by(trader, result) + handed_over(trader, deal, replacement)
       == takings(trader, policy, deal, usage.days, usage.distance)
@@ -123,6 +124,6 @@ pub fn split(
     parts.push(fee_part(fee))
   }
 
-  if interest is some(amount) { parts.push(interest_part(amount)) }
+  if loan is some(closed) { parts.push(interest_part(closed.interest)) }
   parts
 }

@@ -26,6 +26,11 @@ pub spec fn cents_since_quote(loan: Loan) -> Int {
   if loan.paid_since_quote is some(amount) { amount.units } else { 0 }
 }
 
+// A loan's interest is listed as a part even at zero, and there's no such part without a loan.
+pub spec fn listed_interest(deal: Deal, request: Return) -> Int? {
+  if deal.loan is none { none } else { loan_interest(deal, request) }
+}
+
 // `after` is the same loan with the same quote, once the buyer has paid one more installment.
 pub spec fn differs_by_installment(before: Loan, after: Loan, installment: Amount) -> Bool {
   after.installments_paid.units == before.installments_paid.units + installment.units

@@ -1,19 +1,20 @@
 // What becomes of each part of a deal.
 part of rules
 
-// Each part of the deal is listed once and in order, and nothing else is.
+// Each part of the deal is listed once and in order, and nothing else is but any interest, in
+// cents.
 pub spec fn lists_deal(
   parts: [Part],
   deal: Deal,
-  interest: Int,
+  interest: Int?,
   replacement: Replacement?,
 ) -> Bool {
-  parts.size == part_count(deal)
+  parts.size == after_fees(deal) + (if interest is none { 0 } else { 1 })
     and is_car(parts[0], deal.sale)
     and (if deal.trade_in is some(trade_in) { is_trade_in(parts[1], trade_in, replacement) })
     and (every at, extra in deal.extras { is_extra(parts[first_extra(deal) + at], extra) })
     and (every at, fee in deal.fees { is_fee(parts[first_fee(deal) + at], fee) })
-    and (if deal.loan is not none { is_interest(parts[parts.size - 1], interest) })
+    and (if interest is some(cents) { is_interest(parts[after_fees(deal)], cents) })
 }
 
 // The positions of those parts, which follow the car and any trade-in.
@@ -22,10 +23,7 @@ pub spec fn first_extra(deal: Deal) -> Int {
 }
 
 spec fn first_fee(deal: Deal) -> Int { first_extra(deal) + deal.extras.size }
-
-spec fn part_count(deal: Deal) -> Int {
-  first_fee(deal) + deal.fees.size + (if deal.loan is none { 0 } else { 1 })
-}
+spec fn after_fees(deal: Deal) -> Int { first_fee(deal) + deal.fees.size }
 
 // The car goes back to the seller, whoever described it.
 spec fn is_car(part: Part, sale: Sale) -> Bool {
@@ -96,7 +94,7 @@ pub spec fn lists_spent(
   days: Int,
   distance: Int,
 ) -> Bool {
-  parts.size == part_count(deal)
+  parts.size >= after_fees(deal)
     and parts[0].spent.units == car_spent(policy, deal.sale, distance)
     and (if deal.trade_in is not none { parts[1].spent == 0 })
     and (every at, extra in deal.extras {

@@ -3,12 +3,11 @@ pub module
 must not panic
 
 import time
+import ./src/books { Books, carry_into, post_deal }
 import ./src/deal as deals
-import ./src/debts { carry_into, post_debts }
 import ./src/guarantee { covered_usage, who_bears_spent }
 import ./src/loan { close_loan }
 import ./src/money { TooLarge }
-import ./src/parts { split }
 import ./src/policy as policies
 import ./src/rules {
   buyer_gets, buyer_keeps, cents_since_quote, debts_of, differs_by_installment, first_extra,
@@ -262,8 +261,9 @@ pub fn settle(policy: Policy, deal: Deal, request: Return) -> Settlement fails R
     fail Refusal.too_large
   }
 
-  parts = split(policy, deal, usage, loan, request.replacement)
-  ledger = post_debts(deal, parts, spent_borne_by, loan, request.replacement) catch TooLarge(_) {
+  Books { parts, ledger, .. } = post_deal(
+    policy, deal, usage, loan, request.replacement, spent_borne_by,
+  ) catch TooLarge(_) {
     fail Refusal.too_large
   }
 

@@ -5,10 +5,10 @@
 // These functions repeat some of the code's arithmetic on purpose. If they called that code, one
 // slip would change both. So this module imports only those that declare the types.
 import time
-import ./deal { Deal, Extra, Fee, Loan, Party, Replacement, Return, Sale, TradeIn, Trader }
+import ./deal { Deal, Extra, Fee, Loan, Party, Replacement, Return, Sale, TradeIn, Trader, Usage }
 import ./money { Amount, Money }
 import ./policy { Policy }
 import ./settlement { Balances, Cause, Debt, Part, Settlement, Transfer }
 
 part rules/guarantee, rules/parts, rules/warranty_claims, rules/loan
-part rules/debts, rules/payments, rules/outcome
+part rules/debts, rules/payments, rules/outcome, rules/books

@@ -109,6 +109,8 @@ spec fn car_spent(policy: Policy, sale: Sale, distance: Int) -> Int {
 }
 
 pub spec fn extra_spent(extra: Extra, days: Int, distance: Int) -> Int {
+  claim result <= extra.price.units
+
   price = extra.price.units
   match extra.cover {
     :service(plan) => price * plan.visits_used / plan.visits

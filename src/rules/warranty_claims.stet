@@ -67,6 +67,6 @@ pub proof fn repayment_is_enough(
   }
 
   prove every owed in debt_for_claims(extra, to_blame.party) {
-    debts_for_parts(parts, parts.size, to_blame.party, deal).has(owed)
+    debts_for_parts(parts, to_blame.party, deal).has(owed)
   }
 }

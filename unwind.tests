@@ -1,3 +1,5 @@
+import time
+
 // A distance of up to 250 is free. The 350 that many of these tests drive costs 100 * 0.45 = 45.00.
 const sample_policy = Policy {
   max_days: 30,

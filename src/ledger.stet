@@ -1,7 +1,7 @@
 // Adds up what the parties owe each other, and nets it into payments.
 import ./deal { Party }
 import ./money { Amount, Money, TooLarge }
-import ./rules { is_netted, is_routed }
+import ./rules { is_netted, is_routed, starts_with_lender }
 import ./settlement { Balances, Cause, Debt, Transfer }
 
 pub type Ledger {
@@ -53,6 +53,7 @@ pub fn Ledger.payments(self, through_marketplace: Bool = false) -> List<Transfer
     result.sum(payment => payment.gain(party)) == @balances.of(party).units
   }
 
+  claim starts_with_lender(result, @balances)
   claim if through_marketplace {
     is_routed(result, @balances)
   } else {

@@ -1,6 +1,13 @@
 // Who owes whom, and why.
 part of rules
 
+// The workings give each debt its true cause, parties and amount.
+pub spec fn lists_debts(settlement: Settlement, deal: Deal, replacement: Replacement?) -> Bool {
+  to_lender = settlement.loan?.paid else 0
+  settlement.debts
+    == debts_of(settlement.parts, settlement.spent_borne_by, deal, to_lender, replacement)
+}
+
 // Every debt that the return gives rise to, each under its own cause.
 pub spec fn debts_of(
   parts: [Part],

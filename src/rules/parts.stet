@@ -18,7 +18,7 @@ pub spec fn lists_deal(
 }
 
 // The positions of those parts, which follow the car and any trade-in.
-pub spec fn first_extra(deal: Deal) -> Int {
+spec fn first_extra(deal: Deal) -> Int {
   if deal.trade_in is none { 1 } else { 2 }
 }
 
@@ -134,7 +134,7 @@ pub spec fn total_paid_out(parts: [Part]) -> Int { parts.sum(part => part.paid_o
 
 pub spec fn total_spent(parts: [Part]) -> Int { parts.sum(part => part.spent.units) }
 
-pub spec fn paid_out_by(trader: Trader, parts: [Part]) -> Int {
+spec fn paid_out_by(trader: Trader, parts: [Part]) -> Int {
   parts.sum(part => if part.holder == trader.party { part.paid_out.units } else { 0 })
 }
 

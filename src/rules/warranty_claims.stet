@@ -3,7 +3,7 @@ part of rules
 
 // The cents that a trader paid under its warranties beyond their prices, which `takings` leaves
 // out. One warranty's unused price doesn't cover another's claims.
-pub spec fn uncovered_claims(trader: Trader, extras: [Extra]) -> Int {
+spec fn uncovered_claims(trader: Trader, extras: [Extra]) -> Int {
   extras.sum(extra => if extra.sold_by == trader { beyond_price(extra) } else { 0 })
 }
 
@@ -36,9 +36,18 @@ spec fn debt_for_claims(extra: Extra, spent_borne_by: Party) -> [Debt] {
   debt(:claims_repaid(:extra(extra.name)), spent_borne_by, extra.sold_by.party, amount)
 }
 
+// The trader that didn't describe the car isn't out of pocket on any one warranty that it sold.
+pub spec fn repays_each_warranty(parts: [Part], debts: [Debt], deal: Deal) -> Bool {
+  parts.size >= first_fee(deal) and every at, extra in deal.extras {
+    if extra.sold_by != deal.sale.described_by {
+      is_made_whole(extra, parts[first_extra(deal) + at], debts)
+    }
+  }
+}
+
 // Whoever sold this extra gets back all that it paid for it, in claims and to the buyer: either the
 // price covers that, or the other trader owes the rest.
-pub spec fn is_made_whole(extra: Extra, part: Part, debts: [Debt]) -> Bool {
+spec fn is_made_whole(extra: Extra, part: Part, debts: [Debt]) -> Bool {
   shortfall = claims_paid(extra) + part.paid_out.units - extra.price.units
   shortfall <= 0 or debts.any(owed => {
     owed.cause == :claims_repaid(part.item)
@@ -47,8 +56,33 @@ pub spec fn is_made_whole(extra: Extra, part: Part, debts: [Debt]) -> Bool {
   })
 }
 
+// The debts of a misdescribed car's return make every such warranty whole.
+pub proof fn repayments_are_enough(
+  parts: [Part],
+  policy: Policy,
+  deal: Deal,
+  request: Return,
+  to_lender: Amount,
+) {
+  require days_kept(deal.sale, request) >= 0
+  require lists_deal(parts, deal, listed_interest(deal, request), request.replacement)
+  require lists_spent(parts, policy, deal, days_kept(deal.sale, request), request.distance)
+  require every part in parts { part.is_accounted_for() }
+
+  spec debts = debts_of(parts, deal.sale.described_by.party, deal, to_lender, request.replacement)
+  claim repays_each_warranty(parts, debts, deal)
+
+  prove every at, extra in deal.extras {
+    if extra.sold_by != deal.sale.described_by {
+      is_made_whole(extra, parts[first_extra(deal) + at], debts)
+    }
+  } by {
+    repayment_is_enough(parts, deal, to_lender, request.replacement, at)
+  }
+}
+
 // A warranty whose claims are beyond its price has nothing paid out, so its repayment is enough.
-pub proof fn repayment_is_enough(
+proof fn repayment_is_enough(
   parts: [Part],
   deal: Deal,
   to_lender: Amount,

@@ -1,7 +1,7 @@
 // The facts of a deal and of its return, as the caller gives them.
 import json { Json }
 import time
-import ./money { Amount, Rate }
+import ./money { Amount, Money, Rate }
 
 part rules/deal_methods
 
@@ -69,20 +69,30 @@ pub data Loan {
   borrowed: Amount,                  // may be more than the deal cost
   installments_paid: Amount = 0,     // all that the buyer has paid the lender since
   paid_since_quote: Amount? = none,  // the part of that which the quote doesn't count yet
-  quote: Amount,                     // what would close the loan, up to and including the next date
-  quote_good_through: time.Date,
-  per_day: Rate,  // what's added for each day after that
+  quote: Amount,                     // what would close the loan, as the lender quoted it
+  quote_good_through: time.Date,     // the last day on which the quote holds
+  per_day: Rate,                     // what's added for each day after that
 }
-  // The last condition implies the first, which is there for its plainer message.
+  // The lender gets back at least what it advanced. The stricter test of that below implies this
+  // one, which comes first because its message is plainer.
   where quote >= borrowed - installments_paid,
     "the quote and the installments add up to less than was borrowed",
-    paid_since_quote is not none or installments_paid == 0,
+    // Without this figure, an installment that the quote doesn't count would be paid twice.
+    if installments_paid > 0 { paid_since_quote is not none },
     "paid_since_quote is needed if any installments were paid",
-    (paid_since_quote else 0) <= installments_paid,
+    // It's a part of the installments.
+    if paid_since_quote is some(paid) { paid <= installments_paid },
     "paid_since_quote is more than installments_paid",
-    (paid_since_quote else 0) <= quote, "paid_since_quote is more than the quote",
-    quote - (paid_since_quote else 0) >= borrowed - installments_paid,
+    // It comes off the quote, which can't go below zero.
+    left_of_quote(quote, paid_since_quote) >= 0, "paid_since_quote is more than the quote",
+    // The lender gets back at least what it advanced, with each installment counted only once.
+    left_of_quote(quote, paid_since_quote) >= borrowed - installments_paid,
     "the quote and the installments, less paid_since_quote, add up to less than was borrowed"
+
+// What the buyer still owes of a loan's quote.
+pub fn left_of_quote(quote: Amount, paid_since_quote: Amount?) -> Money {
+  quote - (paid_since_quote else 0)
+}
 
 pub data Deal {
   sale: Sale,
@@ -91,9 +101,11 @@ pub data Deal {
   fees: List<Fee> = [],
   loan: Loan? = none,
 }
-  // Such a date is taken for a slip, which could otherwise add years of interest.
-  where time.days_between(sale.delivered_on, loan?.quote_good_through else sale.delivered_on) >= 0,
-    "the loan's quote ran out before the day of delivery"
+  // A `quote_good_through` before the delivery is taken for a mistyped date, which could otherwise
+  // add years of interest.
+  where if loan is some(terms) {
+    time.days_between(sale.delivered_on, terms.quote_good_through) >= 0
+  }, "the loan's quote ran out before the day of delivery"
 
 // Another car that the buyer takes in place of a refund.
 pub data Replacement {

@@ -1,6 +1,6 @@
 // Works out what closes the buyer's loan, and what borrowing has cost.
 import time
-import ./deal { Loan, Return }
+import ./deal { Loan, Return, left_of_quote }
 import ./money { Amount, Money, TooLarge, rate_units_per_cent }
 import ./settlement { LoanPayoff }
 
@@ -25,7 +25,7 @@ pub fn close_loan(loan: Loan, request: Return) -> ClosedLoan {
 // What closes the loan on this date. A date before the quote runs out doesn't lower it.
 fn payoff_on(loan: Loan, date: time.Date) -> Amount {
   days_late = max(time.days_between(loan.quote_good_through, date), 0)
-  owing = loan.quote - (loan.paid_since_quote else 0)
+  owing = left_of_quote(loan.quote, loan.paid_since_quote)
   accrued = i128(loan.per_day.units) * i128(days_late)
 
   // This alone is rounded against the buyer, since a lender that's short keeps its lien.

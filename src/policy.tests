@@ -1,4 +1,5 @@
-// These go by the fields that a policy is written with, so they cover one that's added later.
+// The tests of generated policies go by the fields that one is written with, so they cover a field
+// that's added later.
 import json
 
 fn written(policy: Policy) -> json.Tree {
@@ -17,5 +18,16 @@ test "no field of a policy can be left out, except through_marketplace" (policy:
     var rest = copy whole
     expect rest.remove(field.name) is not none
     expect json.try_decode<Policy>(rest.json()) is none
+  }
+}
+
+test "a policy has the same defaults in JSON as in Stet" {
+  text = `{"max_days":30,"max_distance":null,"free_distance":0,"distance_rate":0,"reasons":{}}`
+  expect json.decode_strict<Policy>(text) == Policy {
+    max_days: 30,
+    max_distance: none,
+    free_distance: 0,
+    distance_rate: 0,
+    reasons: Map(),
   }
 }

@@ -19,7 +19,7 @@ pub type Ledger {
   claim -@turnover.units <= @balances.after_lender(:seller) <= @turnover.units
 
 // A lender has a balance even if it's owed nothing.
-pub fn Ledger.new(has_lender: Bool = false) -> Ledger {
+pub fn Ledger.new(has_lender: Bool) -> Ledger {
   lender: Money? = if has_lender { 0 } else { none }
   Ledger { balances: Balances { buyer: 0, seller: 0, marketplace: 0, lender } }
 }
@@ -47,7 +47,7 @@ pub fn Ledger.owe(edit self, from: Party, to: Party, amount: Amount, take cause:
 }
 
 // The payments that clear every balance.
-pub fn Ledger.payments(self, through_marketplace: Bool = false) -> List<Transfer> {
+pub fn Ledger.payments(self, through_marketplace: Bool) -> List<Transfer> {
   claim never panics
   claim every party: Party {
     result.sum(payment => payment.gain(party)) == @balances.of(party).units

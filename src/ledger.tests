@@ -1,5 +1,5 @@
 fn ledger_of(transfers: [Transfer]) -> Ledger {
-  var ledger = Ledger()
+  var ledger = Ledger(has_lender: false)
   for transfer in transfers {
     ledger.owe(transfer.from, transfer.to, transfer.amount, :commission)
   }
@@ -13,7 +13,7 @@ test "debts that go round in a circle need no payment" {
     Transfer { from: :seller, to: :marketplace, amount: 10 },
     Transfer { from: :marketplace, to: :buyer, amount: 10 },
   ])
-  expect ledger.payments() == []
+  expect ledger.payments(through_marketplace: false) == []
 }
 
 test "money doesn't pass through a party that only forwards it" {
@@ -21,7 +21,7 @@ test "money doesn't pass through a party that only forwards it" {
     Transfer { from: :marketplace, to: :seller, amount: 600 },
     Transfer { from: :seller, to: :buyer, amount: 20_000 },
   ])
-  expect ledger.payments() == [
+  expect ledger.payments(through_marketplace: false) == [
     Transfer { from: :seller, to: :buyer, amount: 19_400 },
     Transfer { from: :marketplace, to: :buyer, amount: 600 },
   ]
@@ -33,7 +33,7 @@ test "a debt of nothing isn't listed" {
 
 test "debts that add up to more than Money holds are refused" {
   most = Transfer { from: :seller, to: :buyer, amount: Money.units(Int.max_value()) }
-  expect ledger_of([most]).payments() == [most]
+  expect ledger_of([most]).payments(through_marketplace: false) == [most]
   expect ledger_of([most, Transfer { ..most, amount: 0.01 }]) fails TooLarge {}
 }
 
@@ -43,7 +43,7 @@ test "the seller pays the lender first, even if the seller is owed money overall
     Transfer { from: :buyer, to: :seller, amount: 30 },
     Transfer { from: :marketplace, to: :seller, amount: 5 },
   ])
-  expect ledger.payments() == [
+  expect ledger.payments(through_marketplace: false) == [
     Transfer { from: :seller, to: :lender, amount: 100 },
     Transfer { from: :buyer, to: :seller, amount: 130 },
     Transfer { from: :marketplace, to: :seller, amount: 5 },
@@ -51,17 +51,19 @@ test "the seller pays the lender first, even if the seller is owed money overall
 }
 
 test "a lender that's owed nothing has a balance, and gets no payment" {
-  expect Ledger().balances.lender is none
+  expect Ledger(has_lender: false).balances.lender is none
   expect Ledger(has_lender: true).balances.lender == 0
-  expect Ledger(has_lender: true).payments() == []
+  expect Ledger(has_lender: true).payments(through_marketplace: false) == []
 }
 
 test "the payment to the lender doesn't count toward what's too large a second time" {
   amount = Money.units(Int.max_value())
-  expect ledger_of([Transfer { from: :buyer, to: :lender, amount }]).payments() == [
-    Transfer { from: :seller, to: :lender, amount },
-    Transfer { from: :buyer, to: :seller, amount },
-  ]
+  expect ledger_of([Transfer { from: :buyer, to: :lender, amount }])
+      .payments(through_marketplace: false)
+    == [
+      Transfer { from: :seller, to: :lender, amount },
+      Transfer { from: :buyer, to: :seller, amount },
+    ]
 }
 
 test "a marketplace that handles the money collects before it pays, even with no balance" {

@@ -17,17 +17,12 @@ In these rules, "I" am the buyer. A loan's interest counts as something that I p
 
 ## Other rules
 - The guarantee's limits are the same for every reason.
-- The day of delivery is day 0. The guarantee's last day and last unit of distance are inside it.
-- A reason has to match one of the policy's exactly.
 - The marketplace gives up its commission on every return, whoever is to blame.
 - Whoever took the trade-in is taken to have paid its agreed value toward the buyer's bill, and keeps any gain or loss on reselling it.
 - Claims are repaid for each warranty alone, even one that cost nothing. Nobody repays a visit under a free service plan.
 - A repayment of claims is listed directly after that warranty's other debts, or where they would have been. The debt to the lender is listed after the commission's place and before the replacement's.
-- A loan may be for more than the deal cost.
 - A loan's interest is listed even at zero, and the lender holds it. Moving the loan doesn't change it.
-- Without a loan, `moves_loan` has no effect.
 - The seller pays the lender even if the seller is owed money overall or the refund doesn't cover it. A buyer who's short pays a trader, or carries a negative balance into a replacement, and never pays the lender.
-- `through_marketplace` can't be `null`. Like any value but true or false, that's bad input.
 - The statement prints every name whole. A line whose label is over 80 characters isn't lined up with the others.
 - The statement labels a fee by its name, even if that's "Car", "Trade-in" or "Loan interest". The JSON tells them apart.
 - `--help` exits with 101 if its output can't be written.
